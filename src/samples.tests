@@ -1,0 +1,52 @@
+// Small, hand-made pieces for the other tests.
+import ./union { Footpath, Place, Union }
+
+//   Shore (0) --20 min-- Market (1) --10 min-- School (2), which holds 4
+//                                   --30 min-- Madrasa (3), which holds 20
+//
+// The shore path floods in hour 2. A 40 minute embankment from Shore to School floods in hour 3.
+pub fn small_union() -> Union {
+  Union {
+    name: "Sample",
+    places: [
+      Place { id: 0, name: "Shore" },
+      Place { id: 1, name: "Market" },
+      Place { id: 2, name: "School", capacity: 4 },
+      Place { id: 3, name: "Madrasa", capacity: 20 },
+    ],
+    paths: [
+      Footpath {
+        id: 0,
+        name: "the shore path",
+        ends: (0, 1),
+        minutes: 20,
+        ground: :low,
+        floods_in: 2,
+      },
+      Footpath {
+        id: 1,
+        name: "the school lane",
+        ends: (1, 2),
+        minutes: 10,
+        ground: :high,
+        floods_in: none,
+      },
+      Footpath {
+        id: 2,
+        name: "the north road",
+        ends: (1, 3),
+        minutes: 30,
+        ground: :high,
+        floods_in: none,
+      },
+      Footpath {
+        id: 3,
+        name: "the embankment",
+        ends: (0, 2),
+        minutes: 40,
+        ground: :middle,
+        floods_in: 3,
+      },
+    ],
+  }
+}
