@@ -1,4 +1,5 @@
 // Small, hand-made pieces for the other tests.
+import ./household { Doubt, Household, HouseholdId }
 import ./union { Footpath, Place, Union }
 
 //   Shore (0) --20 min-- Market (1) --10 min-- School (2), which holds 4
@@ -49,4 +50,9 @@ pub fn small_union() -> Union {
       },
     ],
   }
+}
+
+// A family of three in Shore, with nothing but its doubt to hold it back.
+pub fn family(id: HouseholdId, doubt: Doubt) -> Household {
+  Household { id, name: "Family {id}", village: 0, residents: 3, doubt }
 }

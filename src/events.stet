@@ -1,0 +1,34 @@
+// What happens during the storm, and which households it can reach.
+import ./household { Household, HouseholdId }
+import ./storm_time { Minute, hour_of }
+import ./union { PathId, PlaceId }
+
+// A position in the list of volunteers.
+pub type VolunteerId = distinct Int
+
+pub type Happening =
+  | megaphone(by: VolunteerId, village: PlaceId)
+  | warned(by: VolunteerId, household: HouseholdId)
+  | livestock_moved(by: VolunteerId, household: HouseholdId)
+  | told_relatives_left(by: VolunteerId, household: HouseholdId)
+  | left(household: HouseholdId, village: PlaceId)
+  | found_flooded(household: HouseholdId, path: PathId)
+  | turned_away(household: HouseholdId, shelter: PlaceId)
+
+// `minute` is the start of the turn in which it happened.
+pub data Event { minute: Minute, what: Happening }
+
+pub const last_hour_with_phones = 4
+
+// This is the only way that a household learns anything.
+pub fn Event.reaches(self, household: Household) -> Bool {
+  match @what {
+    :megaphone(_, village) => village == household.village and not household.is_outlying
+    :left(other, village) => {
+      is_phoned = household.relatives == other and hour_of(@minute) <= last_hour_with_phones
+      village == household.village or is_phoned
+    }
+    :warned(_, id) | :livestock_moved(_, id) | :told_relatives_left(_, id) => id == household.id
+    :found_flooded(id, _) | :turned_away(id, _) => id == household.id
+  }
+}
