@@ -56,3 +56,7 @@ pub fn small_union() -> Union {
 pub fn family(id: HouseholdId, doubt: Doubt) -> Household {
   Household { id, name: "Family {id}", village: 0, residents: 3, doubt }
 }
+
+pub fn frail_family(id: HouseholdId, doubt: Doubt) -> Household {
+  Household { ..family(id, doubt), escort_for: "a grandmother" }
+}
