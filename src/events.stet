@@ -14,6 +14,8 @@ pub type Happening =
   | left(household: HouseholdId, village: PlaceId)
   | found_flooded(household: HouseholdId, path: PathId)
   | turned_away(household: HouseholdId, shelter: PlaceId)
+  | sheltered(household: HouseholdId, shelter: PlaceId)
+  | stranded(household: HouseholdId, place: PlaceId)
 
 // `minute` is the start of the turn in which it happened.
 pub data Event { minute: Minute, what: Happening }
@@ -30,5 +32,6 @@ pub fn Event.reaches(self, household: Household) -> Bool {
     }
     :warned(_, id) | :livestock_moved(_, id) | :told_relatives_left(_, id) => id == household.id
     :found_flooded(id, _) | :turned_away(id, _) => id == household.id
+    :sheltered(_, _) | :stranded(_, _) => false
   }
 }

@@ -1,0 +1,122 @@
+// The households' part of a turn: leaving home, choosing a way, and asking at a shelter's door.
+import ./census { Census, Party }
+import ./events { Event }
+import ./household { HouseholdId }
+import ./mind { is_persuaded, mind_of }
+
+// Every household that wants to go, and is standing at a place, takes a path.
+pub fn set_out(edit census: Census, edit log: List<Event>) {
+  claim only_persuaded_left(old census.parties, census.parties, old log)
+  claim (old log).is_prefix_of(log)
+  claim if is_truthful(old log, old census.parties) { is_truthful(log, census.parties) }
+
+  // Decisions rest on earlier turns alone, so the order of the households doesn't matter.
+  earlier = copy log
+  for at in 0..census.parties.size {
+    invariant only_persuaded_left(old census.parties, census.parties, earlier)
+    invariant earlier.is_prefix_of(log)
+    invariant if is_truthful(old log, old census.parties) { is_truthful(log, census.parties) }
+
+    id = HouseholdId(at)
+    wants_to_go = match census.party(id).whereabouts {
+      :home => is_persuaded(census.party(id).household, earlier)
+      :on_path(leg) => leg.minutes_left == 0 and not is_stranded(earlier, id)
+      :in_shelter(_) => false
+    }
+
+    if wants_to_go { take_path(edit census, edit log, id) }
+  }
+}
+
+// A household heads for the nearest shelter that it hasn't found full, by paths that it hasn't
+// found flooded. It learns of either only by getting there.
+fn take_path(edit census: Census, edit log: List<Event>, id: HouseholdId) {
+  claim census.parties.size == (old census.parties).size
+  claim every at, party in census.parties {
+    party.household == (old census.parties)[at].household
+      and (at == Int(id) or party == (old census.parties)[at])
+  }
+
+  claim (old log).is_prefix_of(log)
+  claim if is_truthful(old log, old census.parties) { is_truthful(log, census.parties) }
+
+  party = copy census.party(id)
+  here = party.standing_at() else panic("only a household that's standing takes a path")
+  (minute, is_home) = (census.minute, party.whereabouts is :home)
+  loop {
+    invariant census.parties == old census.parties and (old log).is_prefix_of(log)
+    invariant if is_truthful(old log, old census.parties) { is_truthful(log, census.parties) }
+
+    known = mind_of(party.household, log)
+    shelters = census.union.shelters().filter(shelter => not known.full_shelters.has(shelter))
+    path = census.union.next_path(here, shelters, known.flooded_paths) else {
+      if not is_home { log.push(Event { minute, what: :stranded(id, here) }) }
+      return
+    }
+
+    match census.set_out(id, path) {
+      :flooded => log.push(Event { minute, what: :found_flooded(id, path) })
+      :no_escort => return
+      :started => {
+        if is_home { log.push(Event { minute, what: :left(id, here) }) }
+        return
+      }
+    }
+  }
+}
+
+// Every household that has just reached a shelter is let in or turned away.
+pub fn arrive(edit census: Census, edit log: List<Event>) {
+  claim same_at_home(old census.parties, census.parties)
+  claim (old log).is_prefix_of(log)
+  claim if is_truthful(old log, old census.parties) { is_truthful(log, census.parties) }
+
+  minute = census.minute
+  for at in 0..census.parties.size {
+    invariant same_at_home(old census.parties, census.parties) and (old log).is_prefix_of(log)
+    invariant if is_truthful(old log, old census.parties) { is_truthful(log, census.parties) }
+
+    id = HouseholdId(at)
+    :on_path(leg) = census.party(id).whereabouts else continue
+    is_at_door = leg.minutes_left == 0 and census.union.place(leg.to).is_shelter()
+    if not is_at_door or is_stranded(log, id) { continue }
+
+    is_let_in = census.admit(id)
+    log.push(Event {
+      minute,
+      what: if is_let_in { :sheltered(id, leg.to) } else { :turned_away(id, leg.to) },
+    })
+  }
+}
+
+// That's for good, since the water only rises and the shelters only fill.
+pub fn is_stranded(log: [Event], id: HouseholdId) -> Bool {
+  log.any(event => event.what is :stranded(household, _) and household == id)
+}
+
+pub spec fn only_persuaded_left(was: [Party], now: [Party], log: [Event]) -> Bool {
+  was.size == now.size and every at, party in now {
+    party.household == was[at].household
+      and if was[at].whereabouts is :home and party.whereabouts is not :home {
+        is_persuaded(party.household, log)
+      }
+  }
+}
+
+spec fn same_at_home(was: [Party], now: [Party]) -> Bool {
+  was.size == now.size and every at, party in now {
+    party.household == was[at].household
+      and (party.whereabouts is :home) == (was[at].whereabouts is :home)
+  }
+}
+
+// Every departure in the log really happened, and in that household's own village.
+pub spec fn is_truthful(log: [Event], parties: [Party]) -> Bool {
+  every event in log {
+    if event.what is :left(id, village) {
+      parties.get(Int(id)) is some(party)
+        and party.whereabouts is not :home
+        and party.household.village == village
+    }
+  }
+}
