@@ -11,6 +11,11 @@ pub type Happening =
   | warned(by: VolunteerId, household: HouseholdId)
   | livestock_moved(by: VolunteerId, household: HouseholdId)
   | told_relatives_left(by: VolunteerId, household: HouseholdId)
+  | had_no_word(by: VolunteerId, household: HouseholdId)
+  | offered_escort(by: VolunteerId, household: HouseholdId)
+  | escort_unused(by: VolunteerId, household: HouseholdId)
+  | not_needed(by: VolunteerId, household: HouseholdId)
+  | no_way(by: VolunteerId, place: PlaceId)
   | left(household: HouseholdId, village: PlaceId)
   | found_flooded(household: HouseholdId, path: PathId)
   | turned_away(household: HouseholdId, shelter: PlaceId)
@@ -22,7 +27,7 @@ pub data Event { minute: Minute, what: Happening }
 
 pub const last_hour_with_phones = 4
 
-// This is the only way that a household learns anything.
+// This is the only way that a household learns anything. What tells it nothing doesn't reach it.
 pub fn Event.reaches(self, household: Household) -> Bool {
   match @what {
     :megaphone(_, village) => village == household.village and not household.is_outlying
@@ -32,6 +37,7 @@ pub fn Event.reaches(self, household: Household) -> Bool {
     }
     :warned(_, id) | :livestock_moved(_, id) | :told_relatives_left(_, id) => id == household.id
     :found_flooded(id, _) | :turned_away(id, _) => id == household.id
-    :sheltered(_, _) | :stranded(_, _) => false
+    :had_no_word(_, _) | :offered_escort(_, _) | :escort_unused(_, _) => false
+    :not_needed(_, _) | :no_way(_, _) | :sheltered(_, _) | :stranded(_, _) => false
   }
 }

@@ -103,7 +103,7 @@ pub spec fn only_persuaded_left(was: [Party], now: [Party], log: [Event]) -> Boo
   }
 }
 
-spec fn same_at_home(was: [Party], now: [Party]) -> Bool {
+pub spec fn same_at_home(was: [Party], now: [Party]) -> Bool {
   was.size == now.size and every at, party in now {
     party.household == was[at].household
       and (party.whereabouts is :home) == (was[at].whereabouts is :home)

@@ -1,6 +1,8 @@
 // Small, hand-made pieces for the other tests.
 import ./household { Doubt, Household, HouseholdId }
-import ./union { Footpath, Place, Union }
+import ./rounds { AtHouse, AtPlace, Stop, Topic, Visit }
+import ./storm { Storm, play_hour }
+import ./union { Footpath, Place, PlaceId, Union }
 
 //   Shore (0) --20 min-- Market (1) --10 min-- School (2), which holds 4
 //                                   --30 min-- Madrasa (3), which holds 20
@@ -60,3 +62,23 @@ pub fn family(id: HouseholdId, doubt: Doubt) -> Household {
 pub fn frail_family(id: HouseholdId, doubt: Doubt) -> Household {
   Household { ..family(id, doubt), escort_for: "a grandmother" }
 }
+
+pub fn megaphone(place: PlaceId) -> Stop { :megaphone(AtPlace { place }) }
+
+pub fn visit(household: HouseholdId, about: Topic = :warning) -> Stop {
+  :visit(Visit { household, about })
+}
+
+pub fn escort(household: HouseholdId) -> Stop { :escort(AtHouse { household }) }
+
+pub fn walk(place: PlaceId) -> Stop { :walk(AtPlace { place }) }
+
+// Plays some hours in the small union, with a volunteer for each round. They start in Shore.
+pub fn played(households: [Household], rounds: [List<Stop>], hours: Int) -> Storm {
+  var storm = Storm(small_union(), households), plans = copy rounds
+  for _ in rounds { _ = storm.add_volunteer(0) }
+  for _ in 0..hours { play_hour(edit storm, edit plans) }
+  storm
+}
+
+pub fn waits(turns: Size) -> List<Stop> { List.filled(turns, Stop.wait) }

@@ -1,10 +1,12 @@
 // The storm so far: where everyone is, and all that has happened.
 import server/store
 import ./census { Census }
-import ./events { Event }
+import ./events { Event, VolunteerId }
 import ./household { Household }
 import ./journeys
-import ./union { Union }
+import ./rounds { Stop }
+import ./storm_time { turn_minutes }
+import ./union { PlaceId, Union }
 
 pub type Storm { pub readonly census: Census, pub readonly log: List<Event> = [] }
   // A household leaves home only if what had reached it before that turn was enough.
@@ -24,11 +26,21 @@ pub fn Storm.new(take union: Union, households: [Household]) -> Storm {
   Storm { census: Census(union, households) }
 }
 
-pub fn Storm.play_turn(edit self) {
-  require not @census.is_over()
+pub fn Storm.add_volunteer(edit self, place: PlaceId) -> VolunteerId {
+  @census.add_volunteer(place)
+}
+
+// `plans` has a round for each volunteer. The stops that are done with are taken off it.
+pub fn Storm.play_turn(edit self, edit plans: [List<Stop>]) {
+  require not @census.is_over(), plans.size == @census.posts.size
 
   journeys.set_out(edit @census, edit @log)
+  rounds.take_turns(edit @census, edit @log, edit plans)
   @census.walk()
   journeys.arrive(edit @census, edit @log)
   @census.end_turn()
+}
+
+pub fn play_hour(edit storm: Storm, edit plans: [List<Stop>]) {
+  for _ in 0..60 / turn_minutes { storm.play_turn(edit plans) }
 }

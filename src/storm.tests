@@ -4,13 +4,14 @@ import ./household { HouseholdId }
 import ./samples { family, frail_family, small_union }
 
 fn Storm.play_until(edit self, minute: Int) {
-  while @census.minute < minute { @play_turn() }
+  var plans = List<List<Stop>>()
+  while @census.minute < minute { @play_turn(edit plans) }
 }
 
 // Plays a turn in which a megaphone is used in Shore.
 fn Storm.warn_shore(edit self) {
   minute = @census.minute
-  @play_turn()
+  @play_until(minute + 10)
   @log.push(Event { minute, what: :megaphone(0, 0) })
 }
 

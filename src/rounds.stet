@@ -1,0 +1,160 @@
+// The volunteers' part of a turn. They have radios, so they know who has left and what's flooded.
+import json { Json }
+import ./census { Census }
+import ./events { Event, Happening, VolunteerId }
+import ./household { HouseholdId }
+import ./journeys { is_truthful }
+import ./union { PlaceId }
+
+pub type Topic = warning | livestock | relatives
+
+pub data AtPlace { place: PlaceId }
+pub data AtHouse { household: HouseholdId }
+pub data Visit { household: HouseholdId, about: Topic = :warning }
+
+// A volunteer walks to each stop by the quickest dry way. All but a `walk` then take one turn.
+pub type Stop = megaphone(AtPlace) | visit(Visit) | escort(AtHouse) | walk(AtPlace) | wait
+pub Stop is Json { tag = :member("do") }
+
+pub type Mistake =
+  | no_such_place
+  | no_such_household
+  | not_a_village
+  | needs_no_escort
+  | has_no_livestock
+
+// Uses only what the team can see, so that a refusal gives nothing away.
+pub fn Stop.mistake(self, census: Census) -> Mistake? {
+  match self {
+    :megaphone(at) | :walk(at) => {
+      place = census.union.places.get(Int(at.place)) else return :no_such_place
+      if self is :megaphone(_) and place.is_shelter() { :not_a_village } else { none }
+    }
+    :visit(visit) => {
+      party = census.parties.get(Int(visit.household)) else return :no_such_household
+      is_pointless = visit.about is :livestock and party.household.livestock is :no_animals
+      if is_pointless { :has_no_livestock } else { none }
+    }
+    :escort(at) => {
+      party = census.parties.get(Int(at.household)) else return :no_such_household
+      if party.household.needs_escort() { none } else { :needs_no_escort }
+    }
+    :wait => none
+  }
+}
+
+fn Stop.household(self) -> HouseholdId? {
+  match self {
+    :visit(visit) => visit.household
+    :escort(at) => at.household
+    :megaphone(_) | :walk(_) | :wait => none
+  }
+}
+
+// Returns none for a stop that can be made anywhere.
+fn Stop.place(self, census: Census) -> PlaceId? {
+  if self is :megaphone(at) | :walk(at) { return at.place }
+  census.party(try @household()).household.village
+}
+
+pub fn take_turns(edit census: Census, edit log: List<Event>, edit plans: [List<Stop>]) {
+  claim census.parties == old census.parties and (old log).is_prefix_of(log)
+  claim if is_truthful(old log, census.parties) { is_truthful(log, census.parties) }
+
+  for at in 0..plans.size {
+    invariant census.parties == old census.parties and (old log).is_prefix_of(log)
+    invariant if is_truthful(old log, census.parties) { is_truthful(log, census.parties) }
+
+    minute = census.minute
+    for what in take_turn(edit census, VolunteerId(at), edit plans[at]) {
+      invariant (old log).is_prefix_of(log)
+      invariant if is_truthful(old log, census.parties) { is_truthful(log, census.parties) }
+
+      log.push(Event { minute, what })
+    }
+  }
+}
+
+// Stops that can't be made are dropped, and cost no time.
+fn take_turn(edit census: Census, id: VolunteerId, edit round: List<Stop>) -> List<Happening> {
+  claim census.parties == old census.parties
+  claim every what in result { is_possible(what, census, id) }
+
+  var done = List<Happening>()
+  if census.end_unused_escort(id) is some(household) { done.push(:escort_unused(id, household)) }
+  :at(here) = census.post(id) else return done
+
+  while not round.is_empty() {
+    invariant census.parties == old census.parties and census.posts.get(Int(id)) == some(:at(here))
+    invariant every what in done {
+      what is :escort_unused(_, _) | :not_needed(_, _) | :no_way(_, _)
+    }
+
+    stop = round[0]
+    place = stop.place(census) else here
+    if stop.household() is some(household) and not is_wanted(stop, household, census) {
+      done.push(:not_needed(id, household))
+    } else if place != here {
+      if start_walking(edit census, id, here, place) { return done }
+      done.push(:no_way(id, place))
+    } else if stop is not :walk(_) {
+      round.remove(0)
+      if make_stop(edit census, id, stop) is some(what) { done.push(what) }
+      return done
+    }
+
+    round.remove(0)
+  }
+
+  done
+}
+
+// A warning is only given where the volunteer is standing, and word of relatives is always true.
+spec fn is_possible(what: Happening, census: Census, by: VolunteerId) -> Bool {
+  match what {
+    :megaphone(_, village) => census.posts.get(Int(by)) == some(:at(village))
+    :warned(_, id) | :livestock_moved(_, id) => is_at_door(census, by, id)
+    :told_relatives_left(_, id) => is_at_door(census, by, id)
+      and census.parties[Int(id)].household.relatives is some(kin)
+      and census.parties.get(Int(kin)) is some(party)
+      and party.whereabouts is not :home
+    :left(_, _) => false
+    else => true
+  }
+}
+
+spec fn is_at_door(census: Census, by: VolunteerId, id: HouseholdId) -> Bool {
+  census.parties.get(Int(id)) is some(party)
+    and party.whereabouts is :home
+    and census.posts.get(Int(by)) == some(:at(party.household.village))
+}
+
+fn is_wanted(stop: Stop, household: HouseholdId, census: Census) -> Bool {
+  census.party(household).whereabouts is :home
+    and not (stop is :escort(_) and census.has_escort(household))
+}
+
+// Returns false if there's no dry way.
+fn start_walking(edit census: Census, id: VolunteerId, from: PlaceId, to: PlaceId) -> Bool {
+  path = census.union.next_path(from, [to], census.union.flooded(census.hour())) else return false
+  if not census.send_volunteer(id, path) { panic("the way avoids flooded paths") }
+  true
+}
+
+fn make_stop(edit census: Census, id: VolunteerId, stop: Stop) -> Happening? {
+  match stop {
+    :megaphone(at) => :megaphone(id, at.place)
+    :visit(Visit { household, about: :warning }) => :warned(id, household)
+    :visit(Visit { household, about: :livestock }) => :livestock_moved(id, household)
+    :visit(Visit { household, about: :relatives }) => {
+      has_word = census.party(household).household.relatives is some(kin)
+        and census.party(kin).whereabouts is not :home
+      if has_word { :told_relatives_left(id, household) } else { :had_no_word(id, household) }
+    }
+    :escort(at) => {
+      census.begin_escort(id, at.household)
+      :offered_escort(id, at.household)
+    }
+    :walk(_) | :wait => none
+  }
+}
