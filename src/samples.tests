@@ -1,5 +1,7 @@
 // Small, hand-made pieces for the other tests.
+import random
 import ./household { Doubt, Household, HouseholdId }
+import ./invent
 import ./rounds { AtHouse, AtPlace, Stop, Topic, Visit }
 import ./storm { Storm, play_hour }
 import ./union { Footpath, Place, PlaceId, Union }
@@ -82,3 +84,35 @@ pub fn played(households: [Household], rounds: [List<Stop>], hours: Int) -> Stor
 }
 
 pub fn waits(turns: Size) -> List<Stop> { List.filled(turns, Stop.wait) }
+
+// A storm in an invented union, with its volunteers at the office.
+pub fn invented(seed: u32, village_size: invent.VillageSize, volunteers: Int) -> Storm {
+  invent.Scenario { union, households, office } = invent.scenario(seed, village_size)
+  var storm = Storm(union, households)
+  for _ in 0..volunteers { _ = storm.add_volunteer(office) }
+  storm
+}
+
+// Stops of every kind. They keep to one village at a time, so that the day isn't spent walking.
+pub fn random_round(edit rng: random.Rng, storm: Storm) -> List<Stop> {
+  var round = List<Stop>()
+  for _ in 0..6 {
+    village = PlaceId(rng.below(6))
+    here = storm.census.parties.filter(party => party.household.village == village)
+    for _ in 0..8 {
+      id = here[rng.below(here.size)].household.id
+      place = PlaceId(rng.below(storm.census.union.places.size))
+      stops = [
+        megaphone(village),
+        visit(id),
+        visit(id, :livestock),
+        visit(id, :relatives),
+        escort(id),
+        escort(id),
+      ]
+      round.push(if rng.chance(0.05) { walk(place) } else { stops[rng.below(stops.size)] })
+    }
+  }
+
+  round.filter(stop => stop.mistake(storm.census) is none)
+}
