@@ -1,4 +1,5 @@
 // Where everyone is. Only this module can move anyone, so its claims hold for the whole program.
+import json { Json }
 import server/store
 import ./events { VolunteerId }
 import ./household { Household, HouseholdId }
@@ -119,6 +120,32 @@ pub fn Census.occupancy(self, shelter: PlaceId) -> Int {
   @parties.sum(party => party.residents_in(shelter))
 }
 
+pub data Headcount is Json { at_home: Int, on_path: Int, in_shelter: Int }
+
+pub fn Census.headcount(self) -> Headcount {
+  // Every resident is counted, and only once.
+  claim result.at_home + result.on_path + result.in_shelter
+    == @parties.sum(party => party.household.residents)
+
+  Headcount {
+    at_home: @parties.sum(party => if party.whereabouts is :home {
+      party.household.residents
+    } else {
+      0
+    }),
+    on_path: @parties.sum(party => if party.whereabouts is :on_path(_) {
+      party.household.residents
+    } else {
+      0
+    }),
+    in_shelter: @parties.sum(party => if party.whereabouts is :in_shelter(_) {
+      party.household.residents
+    } else {
+      0
+    }),
+  }
+}
+
 pub fn Census.has_escort(self, id: HouseholdId) -> Bool { @posts.has(:escorting(id)) }
 
 // Returns none if the path is under water.
@@ -139,7 +166,10 @@ pub fn Census.set_out(edit self, id: HouseholdId, path: PathId) -> Start {
   from = @party(id).standing_at() else panic("a household sets out from where it stands")
   if @party(id).household.needs_escort() and not @has_escort(id) { return :no_escort }
   leg = @leg_along(path, from) else return :flooded
-  @parties[Int(id)].whereabouts = :on_path(leg)
+
+  // Someone who can't walk far takes twice as long.
+  slowness = if @party(id).household.needs_escort() { 2 } else { 1 }
+  @parties[Int(id)].whereabouts = :on_path(Leg { ..leg, minutes_left: leg.minutes_left * slowness })
   :started
 }
 
@@ -193,13 +223,11 @@ pub fn Census.end_turn(edit self) {
   @minute += turn_minutes
 }
 
-// Someone who can't walk far goes at half speed.
 fn Party.walked(self) -> Party {
   :on_path(leg) = @whereabouts else return self
-  progress = if @household.needs_escort() { turn_minutes / 2 } else { turn_minutes }
   Party {
     ..self,
-    whereabouts: :on_path(Leg { ..leg, minutes_left: max(leg.minutes_left - progress, 0) }),
+    whereabouts: :on_path(Leg { ..leg, minutes_left: max(leg.minutes_left - turn_minutes, 0) }),
   }
 }
 

@@ -1,19 +1,62 @@
-// The routes that set up exercises.
+// The routes that set up exercises and show them.
 import json { Json }
 import server/http { Created, Reply, Request, Response, SignedIn }
 import server/verbs { Verbs }
+import ./access
+import ./board { Board }
 import ./exercise { Exercise, Title }
+import ./invent { VillageSize }
 import ./state { database }
 
-pub fn add_routes(edit router: http.Router<Text>) { router.write("POST /exercises", create) }
+pub fn add_routes(edit router: http.Router<Text>) {
+  router.write("POST /exercises", create)
+  router.read("GET /exercises", list)
+  router.read("GET /exercises/:id", show)
+  router.write("DELETE /exercises/:id", delete)
+}
 
-data NewExercise is Json { title: Title }
-data Summary is Json { id: Text, title: Text }
+data NewExercise is Json {
+  title: Title,
+  seed: u32? = none,
+  households_per_village: VillageSize = 8,
+}
+
+data Summary is Json { id: Text, title: Text, hour: Int? }
+data Summaries is Json { exercises: List<Summary> }
+
+fn summary(id: Str, exercise: Exercise) -> Summary {
+  Summary { id, title: exercise.title, hour: exercise.hour() }
+}
 
 fn create(caller: SignedIn<Text>, request: Request, new: NewExercise) -> Response {
   database.write(request, caller, (state, tx) => {
     id = tx.new_id()
-    state.save(id, Exercise { title: new.title, trainer: tx.user_id })
-    Created(Summary { id, title: new.title }).respond()
+    seed = new.seed else u32(Random.below(1 << 32))
+    exercise = Exercise(new.title, tx.user_id, seed, new.households_per_village)
+    state.save(id, exercise)
+    Created(summary(id, exercise)).respond()
+  })
+}
+
+fn list(caller: SignedIn<Text>, request: Request) -> Summaries {
+  database.read(request, state => {
+    viewer = access.viewer_for(caller)
+    ids = access.exercise_ids(state, viewer)
+    Summaries { exercises: ids.map(id => summary(id, access.team_exercise(state, viewer, id))) }
+  })
+}
+
+fn show(caller: SignedIn<Text>, request: Request, id: Str) -> Board {
+  database.read(
+    request,
+    state => board.board(id, access.team_exercise(state, access.viewer_for(caller), id)),
+  )
+}
+
+fn delete(caller: SignedIn<Text>, request: Request, id: Str) -> Response {
+  database.write(request, caller, (state, tx) => {
+    _ = access.team_exercise(state, access.writer_for(tx), id)
+    state.exercises.remove(id)
+    http.empty(204)
   })
 }

@@ -8,10 +8,15 @@ import server/auth
 import server/config
 import server/http
 import server/members
+import server/private_rows
 import server/saved_state
+import ./access
 import ./accounts
 import ./exercise_routes
 import ./state { database }
+
+// These are the only ways to look inside a saved exercise.
+claim never uses private_rows.read_as except [access.team_exercise]
 
 fn add_routes(edit router: http.Router<Text>) {
   accounts.add_routes(edit router)

@@ -13,7 +13,7 @@ fn is_allowed(user_id: Str, make_edit: fn(edit State)) -> Bool {
 }
 
 fn add_exercise(edit state: State, trainer: Str, id: Str) {
-  state.save(id, Exercise { title: "Drill", trainer })
+  state.save(id, Exercise("Drill", trainer, 1, 3))
 }
 
 test "only its trainer creates or deletes an exercise, and keeps it" {

@@ -1,0 +1,119 @@
+// What a team can see of the storm. It leaves out the seed, the hours at which paths will flood,
+// and what's in each household's mind.
+import json { Json }
+import ./census { Headcount, Leg, Party }
+import ./exercise { Exercise }
+import ./household { HouseholdId, Livestock }
+import ./journeys
+import ./storm { Storm }
+import ./storm_time { flags_in }
+import ./union { Footpath, Ground, PathId, PlaceId }
+
+pub data Board is Json {
+  id: Text,
+  title: Text,
+  union: Text,
+  hour: Int?,  // The hour that's being planned. There's none after landfall.
+  flags: Int,
+  residents: Headcount,
+  places: List<PlaceView>,
+  paths: List<PathView>,
+  households: List<HouseholdView>,
+}
+
+pub data PlaceView is Json { id: PlaceId, name: Text, capacity: Int?, sheltered: Int? }
+
+// A path where the water is rising can be taken in this hour, but not in the next.
+pub type Water = dry | rising | flooded
+
+pub data PathView {
+  id: PathId,
+  name: Text,
+  ends: (PlaceId, PlaceId),
+  minutes: Int,
+  ground: Ground,
+  water: Water,
+}
+
+pub data HouseholdView {
+  id: HouseholdId,
+  name: Text,
+  village: PlaceId,
+  residents: Int,
+  escort_for: Text?,
+  is_outlying: Bool,
+  livestock: Livestock,
+  position: Position,
+}
+
+pub data InPlace { place: PlaceId }
+
+pub type Position = at_home | on_path(Leg) | stranded(Leg) | in_shelter(InPlace)
+pub Position is Json { tag = :member("is") }
+
+pub fn board(id: Str, exercise: Exercise) -> Board {
+  storm = exercise.storm
+  census = storm.census
+  Board {
+    id,
+    title: exercise.title,
+    union: census.union.name,
+    hour: exercise.hour(),
+    flags: flags_in(census.hour()),
+    residents: census.headcount(),
+    places: places(storm),
+    paths: census.union.paths.map(path => path_view(path, census.hour())),
+    households: census.parties.map(party => household_view(party, storm)),
+  }
+}
+
+pub fn places(storm: Storm) -> List<PlaceView> {
+  storm.census.union.places.map(place => PlaceView {
+    id: place.id,
+    name: place.name,
+    capacity: if place.is_shelter() { Int(place.capacity) } else { none },
+    sheltered: if place.is_shelter() { storm.census.occupancy(place.id) } else { none },
+  })
+}
+
+fn path_view(path: Footpath, hour: Int) -> PathView {
+  water: Water = if path.is_flooded(hour) {
+    :flooded
+  } else if path.is_flooded(hour + 1) {
+    :rising
+  } else {
+    :dry
+  }
+
+  PathView {
+    id: path.id,
+    name: path.name,
+    ends: path.ends,
+    minutes: path.minutes,
+    ground: path.ground,
+    water,
+  }
+}
+
+fn household_view(party: Party, storm: Storm) -> HouseholdView {
+  household = party.household
+  HouseholdView {
+    id: household.id,
+    name: household.name,
+    village: household.village,
+    residents: household.residents,
+    escort_for: household.escort_for,
+    is_outlying: household.is_outlying,
+    livestock: household.livestock,
+    position: position_of(party, storm),
+  }
+}
+
+pub fn position_of(party: Party, storm: Storm) -> Position {
+  match party.whereabouts {
+    :home => :at_home
+    :on_path(leg) if journeys.is_stranded(storm.log, party.household.id) => :stranded(leg)
+    :on_path(leg) => :on_path(leg)
+    :in_shelter(place) => :in_shelter(InPlace { place })
+  }
+}
