@@ -1,9 +1,10 @@
 // Who may do what. Handlers get an exercise only from here, and don't test the caller themselves.
 import error
+import sha256
 import server/http
 import server/private_rows { Private }
 import server/saved_state { Tx }
-import ./exercise { Exercise }
+import ./exercise { Exercise, Seat }
 import ./state { State }
 
 // Who is asking. Only this module can make one, so a handler can't act as someone else.
@@ -21,16 +22,52 @@ pub fn writer_for(tx: Tx) -> Viewer {
   Viewer { member: tx.user_id }
 }
 
+// Every function that calls this claims whom it lets in.
+fn any_exercise(state: State, id: Str) -> Exercise {
+  stored = error.found(state.exercises.get(id))
+  stored.read(private_rows.read_as(stored.owner)) else panic("a row's owner can read it")
+}
+
 // Another team's exercise gets 404, as if it didn't exist.
 pub fn team_exercise(state: State, viewer: Viewer, id: Str) -> Exercise {
-  claim if succeeds { result.trainer == viewer.member }
+  claim if succeeds {
+    result.trainer == viewer.member
+      or any seat in result.seats { seat is some(taken) and taken.member == viewer.member }
+  }
 
-  stored = error.found(state.exercises.get(id))
-  exercise = stored.read(private_rows.read_as(stored.owner)) else panic("a row's owner can read it")
-  if exercise.trainer != viewer.member { fail error.not_found() }
+  exercise = any_exercise(state, id)
+  is_in_team =
+    exercise.trainer == viewer.member or exercise.volunteer_for(viewer.member) is not none
+  if not is_in_team { fail error.not_found() }
   exercise
 }
 
+pub fn trained_exercise(state: State, viewer: Viewer, id: Str) -> Exercise {
+  claim if succeeds { result.trainer == viewer.member }
+
+  exercise = team_exercise(state, viewer, id)
+  if exercise.trainer != viewer.member { fail only_trainer() }
+  exercise
+}
+
+pub fn invited_exercise(state: State, id: Str, code: Str) -> Exercise {
+  claim if succeeds { result.code == code }
+
+  exercise = any_exercise(state, id)
+  if not sha256.constant_time_eq(exercise.code, code) { fail error.not_found() }
+  exercise
+}
+
+// A volunteer may leave, and the trainer may remove anyone.
+pub fn permit_removal(viewer: Viewer, exercise: Exercise, seat: Seat) {
+  if viewer.member != exercise.trainer and viewer.member != seat.member { fail only_trainer() }
+}
+
+fn only_trainer() -> error.Error {
+  error.forbidden("only the trainer can do that", code: "not_trainer")
+}
+
+// The exercises that the viewer trains or volunteers in, oldest first.
 pub fn exercise_ids(state: State, viewer: Viewer) -> List<Text> {
-  state.exercises.all_with_key(it => it.trainer, viewer.member).keys()
+  state.exercises.all_with_key(it => it.team, viewer.member).keys()
 }

@@ -2,9 +2,11 @@
 // and what's in each household's mind.
 import json { Json }
 import ./census { Headcount, Leg, Party }
+import ./events { VolunteerId }
 import ./exercise { Exercise }
 import ./household { HouseholdId, Livestock }
 import ./journeys
+import ./rounds { AtHouse, AtPlace }
 import ./storm { Storm }
 import ./storm_time { flags_in }
 import ./union { Footpath, Ground, PathId, PlaceId }
@@ -19,6 +21,7 @@ pub data Board is Json {
   places: List<PlaceView>,
   paths: List<PathView>,
   households: List<HouseholdView>,
+  volunteers: List<VolunteerView>,
 }
 
 pub data PlaceView is Json { id: PlaceId, name: Text, capacity: Int?, sheltered: Int? }
@@ -46,10 +49,14 @@ pub data HouseholdView {
   position: Position,
 }
 
-pub data InPlace { place: PlaceId }
-
-pub type Position = at_home | on_path(Leg) | stranded(Leg) | in_shelter(InPlace)
+pub type Position = at_home | on_path(Leg) | stranded(Leg) | in_shelter(AtPlace)
 pub Position is Json { tag = :member("is") }
+
+// A volunteer who has left the team has no name.
+pub data VolunteerView { id: VolunteerId, name: Text?, position: PostView }
+
+pub type PostView = at(AtPlace) | on_path(Leg) | escorting(AtHouse)
+pub PostView is Json { tag = :member("is") }
 
 pub fn board(id: Str, exercise: Exercise) -> Board {
   storm = exercise.storm
@@ -64,6 +71,10 @@ pub fn board(id: Str, exercise: Exercise) -> Board {
     places: places(storm),
     paths: census.union.paths.map(path => path_view(path, census.hour())),
     households: census.parties.map(party => household_view(party, storm)),
+    volunteers: List.filled_by(
+      exercise.seats.size,
+      at => volunteer_view(VolunteerId(at), exercise),
+    ),
   }
 }
 
@@ -114,6 +125,16 @@ pub fn position_of(party: Party, storm: Storm) -> Position {
     :home => :at_home
     :on_path(leg) if journeys.is_stranded(storm.log, party.household.id) => :stranded(leg)
     :on_path(leg) => :on_path(leg)
-    :in_shelter(place) => :in_shelter(InPlace { place })
+    :in_shelter(place) => :in_shelter(AtPlace { place })
   }
+}
+
+fn volunteer_view(id: VolunteerId, exercise: Exercise) -> VolunteerView {
+  position: PostView = match exercise.storm.census.post(id) {
+    :at(place) => :at(AtPlace { place })
+    :on_path(leg) => :on_path(leg)
+    :escorting(household) => :escorting(AtHouse { household })
+  }
+
+  VolunteerView { id, name: exercise.seats[Int(id)]?.name, position }
 }

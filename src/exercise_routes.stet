@@ -7,6 +7,7 @@ import ./board { Board }
 import ./exercise { Exercise, Title }
 import ./invent { VillageSize }
 import ./state { database }
+import ./team_routes
 
 pub fn add_routes(edit router: http.Router<Text>) {
   router.write("POST /exercises", create)
@@ -32,7 +33,8 @@ fn create(caller: SignedIn<Text>, request: Request, new: NewExercise) -> Respons
   database.write(request, caller, (state, tx) => {
     id = tx.new_id()
     seed = new.seed else u32(Random.below(1 << 32))
-    exercise = Exercise(new.title, tx.user_id, seed, new.households_per_village)
+    code = team_routes.new_code()
+    exercise = Exercise(new.title, tx.user_id, code, seed, new.households_per_village)
     state.save(id, exercise)
     Created(summary(id, exercise)).respond()
   })
@@ -55,7 +57,7 @@ fn show(caller: SignedIn<Text>, request: Request, id: Str) -> Board {
 
 fn delete(caller: SignedIn<Text>, request: Request, id: Str) -> Response {
   database.write(request, caller, (state, tx) => {
-    _ = access.team_exercise(state, access.writer_for(tx), id)
+    _ = access.trained_exercise(state, access.writer_for(tx), id)
     state.exercises.remove(id)
     http.empty(204)
   })

@@ -14,13 +14,19 @@ import ./access
 import ./accounts
 import ./exercise_routes
 import ./state { database }
+import ./team_routes
 
 // These are the only ways to look inside a saved exercise.
-claim never uses private_rows.read_as except [access.team_exercise]
+claim never uses private_rows.read_as except [
+  access.team_exercise,
+  access.invited_exercise,
+  state.State.rules,
+]
 
 fn add_routes(edit router: http.Router<Text>) {
   accounts.add_routes(edit router)
   exercise_routes.add_routes(edit router)
+  team_routes.add_routes(edit router)
   router.health("/healthz", () => true)
 }
 

@@ -2,18 +2,13 @@
 import json
 import server/access_test { Customer }
 import server/request_search
-import server/scenarios { TestClient, anonymous, as_user, day, kill, start, wait }
+import server/scenarios { Reply, TestClient, anonymous, as_user, day, kill, start, wait }
 import server/two_worlds
 
 fn with_server(scenario: fn()) { scenarios.run(main, scenario) }
 
 fn sign_up(name: Str) -> TestClient {
   as_user(name).with_login(anonymous().post("/join", "name={name}&password={name}+password", :form))
-}
-
-fn log_in(name: Str) -> TestClient {
-  as_user(name)
-    .with_login(anonymous().post("/login", "name={name}&password={name}+password", :form))
 }
 
 test "an exercise is created once for each idempotency key, even across a crash" with scenarios {
@@ -49,15 +44,71 @@ test "a trainer creates an exercise, looks at its union and deletes it" with sce
   })
 }
 
+fn invitation(trainer: TestClient, exercise: Str) -> Text {
+  trainer.get("{exercise}/invitation").body
+}
+
+fn enroll(trainer: TestClient, exercise: Str, volunteer: TestClient) -> Reply {
+  volunteer.post("{exercise}/volunteers", invitation(trainer, exercise))
+}
+
+test "a volunteer joins with the trainer's code, and can then see the exercise" with scenarios {
+  with_server(() => {
+    (ann, bo) = (sign_up("ann"), sign_up("bo"))
+    exercise = new_exercise(ann)
+    expect bo.post("{exercise}/volunteers", `{"code":""}`).status() == 404
+    expect bo.post("{exercise}/volunteers", invitation(bo, new_exercise(bo))).status() == 404
+    expect bo.get(exercise).status() == 404
+
+    expect enroll(ann, exercise, bo).int_at("id") == 0
+    expect enroll(ann, exercise, bo).text_at("error") == "already_enrolled"
+    expect bo.get("/exercises").int_at("exercises.size") == 2
+    expect bo.get(exercise).json_at("volunteers.0.position") == `{"is":"at","place":4}`
+    expect bo.get("{exercise}/invitation").status() == 403 and bo.delete(exercise).status() == 403
+  })
+}
+
+test "a volunteer can leave, be removed or close their account" with scenarios {
+  with_server(() => {
+    (ann, bo, cy, dee) = (sign_up("ann"), sign_up("bo"), sign_up("cy"), sign_up("dee"))
+    exercise = new_exercise(ann)
+    for volunteer in [bo, cy, dee] { expect enroll(ann, exercise, volunteer).status() == 201 }
+    old_code = invitation(ann, exercise)
+    expect bo.delete("{exercise}/volunteers/1").status() == 403
+    expect bo.delete("{exercise}/volunteers/0").status() == 204
+    expect ann.delete("{exercise}/volunteers/1").status() == 204
+    expect ann.delete("{exercise}/volunteers/1").status() == 404
+    expect bo.get(exercise).status() == 404 and cy.get(exercise).status() == 404
+    expect cy.post("{exercise}/volunteers", old_code).status() == 404
+
+    expect ann.get(exercise).contains(`"dee"`)
+    expect dee.delete("/me").status() == 204
+    wait(1m)
+    expect not ann.get(exercise).contains(`"dee"`)
+  })
+}
+
 // Creates one team. The next tests find each route by themselves.
 fn set_up_team(name: Str) -> Customer {
-  (trainer, spare) = (sign_up(name), log_in(name))
-  Customer { people: [trainer], leavers: [(spare, spare.new_request("POST", "/logout", ""))] }
+  (trainer, volunteer, spare) = (sign_up(name), sign_up("{name}1"), sign_up("{name}2"))
+  exercise = new_exercise(trainer, name)
+  for member in [volunteer, spare] { expect enroll(trainer, exercise, member).status() == 201 }
+
+  Customer {
+    people: [trainer, volunteer],
+    leavers: [(spare, trainer.new_request("DELETE", "{exercise}/volunteers/1", ""))],
+  }
 }
 
 test "each route keeps teams apart" with scenarios {
   set_time_limit(5m)
-  access_test.run(with_server, set_up_team)
+
+  // Whoever has an exercise's code may join it.
+  joining = "POST /exercises/:id/volunteers"
+  access_test.run(with_server, set_up_team, [
+    :shared_input(joining, "code"),
+    :grants_access(joining),
+  ])
 }
 
 // This fails if a generated request breaks a rule in state.stet, causes a panic or gets a 500.
@@ -66,21 +117,24 @@ test "no sequence of requests breaks a rule" (seed: request_search.Seed) with sc
 }
 
 // Generated logins run into the throttle, and the simulation's random numbers drift apart during
-// that wait, so the two worlds issue different tokens. So the scene sends the logins itself.
+// that wait, so the two worlds issue different tokens. So the scene sends the logins itself. It
+// also tries joining itself, since a generated request would be given the real code.
 test "nobody else can tell that Ann has an exercise" with scenarios {
   two_worlds.run(
     with_server,
     worlds => {
       (ann, bo) = (sign_up("ann"), sign_up("bo"))
-      _ = worlds.secretly(
+      secret = worlds.secretly(
         owner: ann,
         outsiders: [bo, anonymous()],
         () => ann.post("/exercises", `{"title":"Secret"}`),
       )
+      expect bo.post("/exercises/{secret.text_at("id")}/volunteers", `{"code":"guess"}`).status()
+        == 404
       expect bo.post("/login", "name=ann&password=a+wrong+guess", :form).status() == 401
       expect bo.post("/login", "name=bo&password=bo+password", :form).status() == 200
     },
-    except: ["POST /login"],
+    except: ["POST /login", "POST /exercises/:id/volunteers"],
   )
 }
 

@@ -2,14 +2,18 @@
 import server/private_rows { Private }
 import server/saved_state { Tx }
 import server/store
+import ./access
 import ./exercise { Exercise }
 
-const max_exercises_per_trainer = 100
+const max_exercises_per_member = 200
 
-pub data ExerciseIndexes { trainer: store.Index<Text> }
+// Finds an exercise by its trainer or by any of its volunteers.
+pub data ExerciseIndexes { team: store.Index<Text> }
 
 pub ExerciseIndexes is store.Indexes<Text, Private<Exercise>> {
-  fn add_keys(edit self, _id: Text, stored: Private<Exercise>) { @trainer.add(stored.owner) }
+  fn add_keys(edit self, _id: Text, stored: Private<Exercise>) {
+    for member in stored.read_for_index(@team).members() { @team.add(member) }
+  }
 }
 
 // An exercise's owner is its trainer. Handlers can look inside one only through access.stet.
@@ -27,10 +31,20 @@ pub fn State.save(edit self, id: Str, take exercise: Exercise) {
   @exercises.put(id, Private(trainer, exercise))
 }
 
-// Deletes a removed member's exercises. The library calls it as that member.
+// Deletes a removed member's own exercises, and empties their seats in others. The library calls
+// it as that member.
 pub fn State.remove_member(edit self, edit tx: Tx, _member_id: Str) {
   State { exercises: _ } = self  // A new table won't compile until it's listed here.
-  for id in @exercises.all_with_key(it => it.trainer, tx.user_id).keys() { @exercises.remove(id) }
+  viewer = access.writer_for(tx)
+  for id in access.exercise_ids(self, viewer) {
+    var exercise = access.team_exercise(self, viewer, id)
+    if exercise.trainer == viewer.member {
+      @exercises.remove(id)
+    } else {
+      exercise.vacate(exercise.volunteer_for(viewer.member) else panic("they're in the team"))
+      @save(id, exercise)
+    }
+  }
 }
 
 pub State is saved_state.Stored {
@@ -47,10 +61,17 @@ pub State is saved_state.Stored {
 
     tx.guard_rule("only its trainer creates or deletes an exercise, and keeps it", by_trainer)
 
+    within_limit = exercises.all_changes(before.exercises, (_, _, now) => {
+      stored = now else return true
+      exercise = stored.read(private_rows.read_as(stored.owner)) else return false
+      exercise.members()
+        .all(member => exercises.count_by(it => it.team, member) <= max_exercises_per_member)
+    })
+
     tx.guard_rule(
-      "a trainer has at most 100 exercises",
-      exercises.count_by(it => it.trainer, tx.user_id) <= max_exercises_per_trainer,
-      message: "You have too many exercises. Delete an old one first.",
+      "a member is in at most 200 exercises",
+      within_limit,
+      message: "You're in 200 exercises already. Leave or delete one first.",
     )
   }
 }

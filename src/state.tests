@@ -12,8 +12,13 @@ fn is_allowed(user_id: Str, make_edit: fn(edit State)) -> Bool {
   tx.broken_rule is none
 }
 
-fn add_exercise(edit state: State, trainer: Str, id: Str) {
-  state.save(id, Exercise("Drill", trainer, 1, 3))
+fn add_exercise(edit state: State, trainer: Str, id: Str, volunteers: [Str] = []) {
+  var exercise = Exercise("Drill", trainer, "code", 1, 3)
+  for member in volunteers {
+    _ = exercise.enroll(member, member) catch _ { panic("there's a seat") }
+  }
+
+  state.save(id, exercise)
 }
 
 test "only its trainer creates or deletes an exercise, and keeps it" {
@@ -23,14 +28,21 @@ test "only its trainer creates or deletes an exercise, and keeps it" {
   expect not is_allowed("bo", state => add_exercise(edit state, "bo", "0"))
 }
 
-test "a trainer has at most 100 exercises" {
-  expect is_allowed("ann", state => for i in 1..100 { add_exercise(edit state, "ann", "{i}") })
-  expect not is_allowed("ann", state => for i in 1..101 { add_exercise(edit state, "ann", "{i}") })
+test "a member is in at most 200 exercises" {
+  expect is_allowed("ann", state => for i in 1..200 { add_exercise(edit state, "ann", "{i}") })
+  expect not is_allowed("ann", state => for i in 1..201 { add_exercise(edit state, "ann", "{i}") })
+  expect not is_allowed(
+    "cy",
+    state => for i in 1..201 { add_exercise(edit state, "cy", "{i}", ["ann"]) },
+  )
 }
 
-test "a removed member's exercises are deleted, and nobody else's are" {
+test "a removed member's exercises and seats go, and nobody else's do" {
   var state = State {}, tx = saved_state.fake_tx("ann", Moment.epoch())
-  for trainer in ["ann", "bo"] { add_exercise(edit state, trainer, trainer) }
+  add_exercise(edit state, "ann", "hers", ["ann", "bo"])
+  add_exercise(edit state, "bo", "his", ["ann", "cy"])
   state.remove_member(edit tx, "ann")
-  expect state.exercises.all().keys() == ["bo"]
+  expect state.exercises.all().keys() == ["his"]
+  expect state.exercises.count_by(it => it.team, "ann") == 0
+  expect state.exercises.count_by(it => it.team, "cy") == 1
 }
