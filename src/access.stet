@@ -4,6 +4,7 @@ import sha256
 import server/http
 import server/private_rows { Private }
 import server/saved_state { Tx }
+import ./events { VolunteerId }
 import ./exercise { Exercise, Seat }
 import ./state { State }
 
@@ -56,6 +57,15 @@ pub fn invited_exercise(state: State, id: Str, code: Str) -> Exercise {
   exercise = any_exercise(state, id)
   if not sha256.constant_time_eq(exercise.code, code) { fail error.not_found() }
   exercise
+}
+
+pub fn own_volunteer(viewer: Viewer, exercise: Exercise) -> VolunteerId {
+  claim if succeeds {
+    exercise.seats.get(Int(result)) is some(some(seat)) and seat.member == viewer.member
+  }
+
+  exercise.volunteer_for(viewer.member)
+    else fail error.forbidden("only a volunteer has a round", code: "not_volunteer")
 }
 
 // A volunteer may leave, and the trainer may remove anyone.

@@ -6,7 +6,7 @@ import ./events { VolunteerId }
 import ./exercise { Exercise }
 import ./household { HouseholdId, Livestock }
 import ./journeys
-import ./rounds { AtHouse, AtPlace }
+import ./rounds { AtHouse, AtPlace, Stop }
 import ./storm { Storm }
 import ./storm_time { flags_in }
 import ./union { Footpath, Ground, PathId, PlaceId }
@@ -53,7 +53,7 @@ pub type Position = at_home | on_path(Leg) | stranded(Leg) | in_shelter(AtPlace)
 pub Position is Json { tag = :member("is") }
 
 // A volunteer who has left the team has no name.
-pub data VolunteerView { id: VolunteerId, name: Text?, position: PostView }
+pub data VolunteerView { id: VolunteerId, name: Text?, position: PostView, round: List<Stop> }
 
 pub type PostView = at(AtPlace) | on_path(Leg) | escorting(AtHouse)
 pub PostView is Json { tag = :member("is") }
@@ -136,5 +136,6 @@ fn volunteer_view(id: VolunteerId, exercise: Exercise) -> VolunteerView {
     :escorting(household) => :escorting(AtHouse { household })
   }
 
-  VolunteerView { id, name: exercise.seats[Int(id)]?.name, position }
+  seat = exercise.seats[Int(id)] else return VolunteerView { id, name: none, position, round: [] }
+  VolunteerView { id, name: seat.name, position, round: seat.round }
 }

@@ -1,6 +1,7 @@
 // One team's exercise.
 import ./events { VolunteerId }
 import ./invent { Scenario, VillageSize }
+import ./rounds { Stop }
 import ./storm { Storm }
 import ./union { PlaceId }
 
@@ -8,7 +9,10 @@ pub type Title = Text where 1 <= it.char_count() <= 120
 
 pub const max_volunteers = 50
 
-pub data Seat { member: Text, name: Text }
+pub type Round = List<Stop> where it.size <= 30
+
+// `round` is the stops that the volunteer has yet to make.
+pub data Seat { member: Text, name: Text, round: Round = [] }
 
 pub data Exercise {
   title: Title,
@@ -52,7 +56,7 @@ pub fn Exercise.members(self) -> List<Text> {
   members
 }
 
-pub type Refusal = after_landfall | already_enrolled | team_full
+pub type Refusal = after_landfall | already_enrolled | team_full | wrong_hour
 
 pub fn Exercise.enroll(edit self, member: Str, name: Str) -> VolunteerId {
   if @hour() is none { fail Refusal.after_landfall }
@@ -64,3 +68,26 @@ pub fn Exercise.enroll(edit self, member: Str, name: Str) -> VolunteerId {
 
 // Their volunteer stays in the storm, so that a household isn't left without its escort.
 pub fn Exercise.vacate(edit self, volunteer: VolunteerId) { @seats[Int(volunteer)] = none }
+
+// A request names its hour, so that one that's late or repeated can't land on the next.
+pub fn Exercise.check_hour(self, hour: Int) {
+  current = @hour() else fail Refusal.after_landfall
+  if hour != current { fail Refusal.wrong_hour }
+}
+
+// Replaces what's left of a volunteer's round. A path or an escort that has begun is finished
+// first.
+pub fn Exercise.plan(edit self, volunteer: VolunteerId, take round: Round) {
+  edit seat = @seats[Int(volunteer)] else panic("a volunteer who plans has a seat")
+  seat.round = round
+}
+
+// The stops that didn't fit in the hour stay on each round, for the next.
+pub fn Exercise.play_hour(edit self) {
+  var plans =
+    @seats.map(seat => if seat is some(taken) { copy taken.round[..] } else { List<Stop>() })
+  storm.play_hour(edit @storm, edit plans)
+  for at, round in plans {
+    if edit @seats[at] is some(seat) { seat.round = round }
+  }
+}

@@ -13,6 +13,7 @@ import server/saved_state
 import ./access
 import ./accounts
 import ./exercise_routes
+import ./hour_routes
 import ./state { database }
 import ./team_routes
 
@@ -27,6 +28,7 @@ fn add_routes(edit router: http.Router<Text>) {
   accounts.add_routes(edit router)
   exercise_routes.add_routes(edit router)
   team_routes.add_routes(edit router)
+  hour_routes.add_routes(edit router)
   router.health("/healthz", () => true)
 }
 

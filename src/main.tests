@@ -1,5 +1,6 @@
 // These tests run the real server on a simulated network, disk and clock.
 import json
+import tasks
 import server/access_test { Customer }
 import server/request_search
 import server/scenarios { Reply, TestClient, anonymous, as_user, day, kill, start, wait }
@@ -88,12 +89,85 @@ test "a volunteer can leave, be removed or close their account" with scenarios {
   })
 }
 
+fn plan(volunteer: TestClient, exercise: Str, hour: Int, stops: Str) -> Reply {
+  volunteer.put("{exercise}/hours/{hour}/round", `{"stops":[` + stops + "]}")
+}
+
+fn play(trainer: TestClient, exercise: Str, hour: Int) -> Reply {
+  trainer.post("{exercise}/hours/{hour}/play", "")
+}
+
+// Ann trains, and Bo is her volunteer.
+fn small_team() -> (TestClient, TestClient, Text) {
+  (ann, bo) = (sign_up("ann"), sign_up("bo"))
+  exercise = new_exercise(ann)
+  expect enroll(ann, exercise, bo).status() == 201
+  (ann, bo, exercise)
+}
+
+test "a round is played with its hour, and what doesn't fit carries over" with scenarios {
+  with_server(() => {
+    (ann, bo, exercise) = small_team()
+    stops = `{"do":"megaphone","place":0},{"do":"visit","household":0},{"do":"wait"}`
+    expect plan(bo, exercise, 1, stops).status() == 204
+    expect plan(ann, exercise, 1, stops).text_at("error") == "not_volunteer"
+    expect play(bo, exercise, 1).text_at("error") == "not_trainer"
+    expect play(ann, exercise, 1).status() == 204
+
+    kill()
+    start([])
+    board = bo.get(exercise)
+    expect board.int_at("hour") == 2 and board.int_at("volunteers.0.position.place") == 0
+    expect board.json_at("volunteers.0.round") == `[{"do":"wait"}]`
+    expect plan(bo, exercise, 1, "").text_at("error") == "wrong_hour"
+    expect plan(bo, exercise, 3, "").text_at("error") == "wrong_hour"
+
+    for hour in 2..=8 { _ = play(ann, exercise, hour) }
+    expect play(ann, exercise, 9).text_at("error") == "after_landfall"
+    expect enroll(ann, exercise, ann).text_at("error") == "after_landfall"
+  })
+}
+
+test "a round with a mistake is refused whole, and the stop is named" with scenarios {
+  with_server(() => {
+    (_, bo, exercise) = small_team()
+    refused = plan(bo, exercise, 1, `{"do":"wait"},{"do":"visit","household":18}`)
+    expect refused.text_at("error") == "no_such_household"
+      and refused.text_at("field") == "stops[1]"
+    expect plan(bo, exercise, 1, List.filled(31, `{"do":"wait"}`).join(",")).status() == 400
+    expect bo.get(exercise).int_at("volunteers.0.round.size") == 0
+  })
+}
+
+test "an hour is played once, and a round that races it is either played or refused"
+    with scenarios {
+  with_server(() => {
+    (ann, bo, exercise) = small_team()
+    replies = simulate(only: [], () => tasks.map_index(3, i => {
+      if i == 0 { plan(bo, exercise, 1, `{"do":"walk","place":5}`) } else { play(ann, exercise, 1) }
+    }))
+
+    board = bo.get(exercise)
+    expect board.int_at("hour") == 2 and replies[1..].count(reply => reply.status() == 409) == 1
+    expect (replies[0].status(), board.int_at("volunteers.0.position.place")) is (204, 5) | (409, 4)
+  })
+}
+
 // Creates one team. The next tests find each route by themselves.
 fn set_up_team(name: Str) -> Customer {
   (trainer, volunteer, spare) = (sign_up(name), sign_up("{name}1"), sign_up("{name}2"))
   exercise = new_exercise(trainer, name)
   for member in [volunteer, spare] { expect enroll(trainer, exercise, member).status() == 201 }
 
+  board = trainer.get(exercise)
+  farm = List
+      .filled_by(18, i => i)
+      .find_where(i => board.text_at("households.{i}.livestock") == "cattle")
+    else panic("someone keeps cattle")
+  stops = `{"do":"megaphone","place":4},`
+    + json.object().put("do", "visit").put("household", farm).put("about", "livestock").finish()
+  expect plan(volunteer, exercise, 1, stops).status() == 204
+  _ = play(trainer, exercise, 1)
   Customer {
     people: [trainer, volunteer],
     leavers: [(spare, trainer.new_request("DELETE", "{exercise}/volunteers/1", ""))],

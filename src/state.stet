@@ -61,6 +61,18 @@ pub State is saved_state.Stored {
 
     tx.guard_rule("only its trainer creates or deletes an exercise, and keeps it", by_trainer)
 
+    is_fair = exercises.all_changes(before.exercises, (_, was, now) => {
+      (some(earlier), some(later)) = (was, now) else return true
+      reader = private_rows.read_as(earlier.owner)
+      (some(old_one), some(new_one)) = (earlier.read(reader), later.read(reader)) else return false
+      keeps_the_past(old_one, new_one) and is_theirs_to_change(old_one, new_one, tx.user_id)
+    })
+
+    tx.guard_rule(
+      "an exercise goes forward an hour at a time, and each plans their own round",
+      is_fair,
+    )
+
     within_limit = exercises.all_changes(before.exercises, (_, _, now) => {
       stored = now else return true
       exercise = stored.read(private_rows.read_as(stored.owner)) else return false
@@ -74,4 +86,28 @@ pub State is saved_state.Stored {
       message: "You're in 200 exercises already. Leave or delete one first.",
     )
   }
+}
+
+fn keeps_the_past(was: Exercise, now: Exercise) -> Bool {
+  minutes_played = now.storm.census.minute - was.storm.census.minute
+  if minutes_played == 0 {
+    return now.storm.log == was.storm.log and now.storm.census.parties == was.storm.census.parties
+  }
+
+  minutes_played == 60 and now.storm.log.first_items(was.storm.log.size) == was.storm.log[..]
+}
+
+// Playing an hour shortens everyone's round. Otherwise a seat is changed only by its holder, or
+// emptied by the trainer.
+fn is_theirs_to_change(was: Exercise, now: Exercise, user_id: Str) -> Bool {
+  is_trainer = user_id == was.trainer
+  if now.storm.census.minute != was.storm.census.minute { return is_trainer }
+  if now.seats.size < was.seats.size { return false }
+  for at, seat in now.seats {
+    earlier = was.seats.get(at) else none
+    is_own = [earlier, seat].all(each => each is none or each?.member == user_id)
+    if not (seat == earlier or is_own or (seat is none and is_trainer)) { return false }
+  }
+
+  true
 }

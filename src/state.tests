@@ -2,10 +2,10 @@
 // would notice if a rule were weakened or removed.
 
 // Returns whether the rules let `user_id` make this edit, starting from a State in which Ann trains
-// one exercise.
+// one exercise, with Bo and Cy as its volunteers.
 fn is_allowed(user_id: Str, make_edit: fn(edit State)) -> Bool {
   var before = State {}
-  add_exercise(edit before, "ann", "0")
+  add_exercise(edit before, "ann", "0", ["bo", "cy"])
   var after = copy before, tx = saved_state.fake_tx(user_id, Moment.epoch())
   make_edit(edit after)
   saved_state.run_rules(before, after, edit tx)
@@ -26,6 +26,32 @@ test "only its trainer creates or deletes an exercise, and keeps it" {
   expect not is_allowed("bo", state => state.exercises.remove("0"))
   expect not is_allowed("bo", state => add_exercise(edit state, "ann", "1"))
   expect not is_allowed("bo", state => add_exercise(edit state, "bo", "0"))
+}
+
+fn change(edit state: State, make_edit: fn(edit Exercise)) {
+  var exercise = access.invited_exercise(state, "0", "code") catch _ { panic("it was saved") }
+  make_edit(edit exercise)
+  state.save("0", exercise)
+}
+
+fn may_change(user_id: Str, make_edit: fn(edit Exercise)) -> Bool {
+  is_allowed(user_id, state => change(edit state, make_edit))
+}
+
+test "nobody else plans a volunteer's round, and only the trainer can take their seat away" {
+  user = each("ann", "bo", "cy", "")
+  expect may_change(user, exercise => exercise.plan(0, [:wait])) == (user == "bo")
+  expect may_change(user, exercise => exercise.vacate(0)) == (user == "bo" or user == "ann")
+}
+
+test "only the trainer plays an hour, one at a time, and none is taken back" {
+  expect may_change("ann", exercise => exercise.play_hour())
+  expect not may_change("bo", exercise => exercise.play_hour())
+  expect not may_change("ann", exercise => for _ in 0..2 { exercise.play_hour() })
+  expect not may_change(
+    "ann",
+    exercise => exercise.storm = Exercise("Drill", "ann", "code", 2, 3).storm,
+  )
 }
 
 test "a member is in at most 200 exercises" {
