@@ -1,11 +1,12 @@
 // What a team can see of the storm. It leaves out the seed, the hours at which paths will flood,
-// and what's in each household's mind.
+// and the mind of any household that no volunteer has called on.
 import json { Json }
 import ./census { Headcount, Leg, Party }
-import ./events { VolunteerId }
+import ./events { VolunteerId, last_hour_with_phones }
 import ./exercise { Exercise }
 import ./household { HouseholdId, Livestock }
 import ./journeys
+import ./mind { Weighing, mind_of }
 import ./rounds { AtHouse, AtPlace, Stop }
 import ./storm { Storm }
 import ./storm_time { flags_in }
@@ -17,6 +18,7 @@ pub data Board is Json {
   union: Text,
   hour: Int?,  // The hour that's being planned. There's none after landfall.
   flags: Int,
+  do_phones_work: Bool,
   residents: Headcount,
   places: List<PlaceView>,
   paths: List<PathView>,
@@ -47,6 +49,15 @@ pub data HouseholdView {
   is_outlying: Bool,
   livestock: Livestock,
   position: Position,
+  learned: Learned?,
+}
+
+// What the team knows of a household that it has called on, for as long as that's at home.
+pub data Learned {
+  trusts: List<HouseholdId>,
+  relatives: HouseholdId?,
+  weighing: Weighing,
+  shortfall: Int,
 }
 
 pub type Position = at_home | on_path(Leg) | stranded(Leg) | in_shelter(AtPlace)
@@ -67,6 +78,7 @@ pub fn board(id: Str, exercise: Exercise) -> Board {
     union: census.union.name,
     hour: exercise.hour(),
     flags: flags_in(census.hour()),
+    do_phones_work: census.hour() <= last_hour_with_phones,
     residents: census.headcount(),
     places: places(storm),
     paths: census.union.paths.map(path => path_view(path, census.hour())),
@@ -117,6 +129,20 @@ fn household_view(party: Party, storm: Storm) -> HouseholdView {
     is_outlying: household.is_outlying,
     livestock: household.livestock,
     position: position_of(party, storm),
+    learned: learned_of(party, storm),
+  }
+}
+
+fn learned_of(party: Party, storm: Storm) -> Learned? {
+  household = party.household
+  is_visited = storm.log.any(event => event.what.visited() == household.id)
+  if not is_visited or party.whereabouts is not :home { return none }
+  weighing = mind_of(household, storm.log).weigh(household)
+  Learned {
+    trusts: household.trusts,
+    relatives: household.relatives,
+    weighing,
+    shortfall: weighing.shortfall(),
   }
 }
 

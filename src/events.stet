@@ -41,3 +41,32 @@ pub fn Event.reaches(self, household: Household) -> Bool {
     :not_needed(_, _) | :no_way(_, _) | :sheltered(_, _) | :stranded(_, _) => false
   }
 }
+
+pub fn Happening.volunteer(self) -> VolunteerId? {
+  match self {
+    :megaphone(by, _) | :no_way(by, _) | :not_needed(by, _) => by
+    :warned(by, _) | :livestock_moved(by, _) | :told_relatives_left(by, _) => by
+    :had_no_word(by, _) | :offered_escort(by, _) | :escort_unused(by, _) => by
+    :left(_, _) | :found_flooded(_, _) | :turned_away(_, _) | :sheltered(_, _) | :stranded(_, _) =>
+      none
+  }
+}
+
+pub fn Happening.household(self) -> HouseholdId? {
+  match self {
+    :megaphone(_, _) | :no_way(_, _) => none
+    :warned(_, id) | :livestock_moved(_, id) | :told_relatives_left(_, id) | :had_no_word(_, id) =>
+      id
+    :offered_escort(_, id) | :escort_unused(_, id) | :not_needed(_, id) => id
+    :left(id, _)
+      | :found_flooded(id, _)
+      | :turned_away(id, _)
+      | :sheltered(id, _)
+      | :stranded(id, _) => id
+  }
+}
+
+// Returns the household, if this is a volunteer calling at its door.
+pub fn Happening.visited(self) -> HouseholdId? {
+  if self is :not_needed(_, _) or @volunteer() is none { none } else { @household() }
+}

@@ -1,15 +1,18 @@
-// The routes that plan an hour and play it.
+// The routes that plan an hour, play it and report on it.
+import error
 import json { Json }
 import server/http { Request, Response, SignedIn }
 import server/verbs { Verbs }
 import ./access
 import ./exercise { Round }
 import ./refusals
+import ./report { Report }
 import ./state { database }
 
 pub fn add_routes(edit router: http.Router<Text>) {
   router.write("PUT /exercises/:id/hours/:hour/round", plan)
   router.write("POST /exercises/:id/hours/:hour/play", play)
+  router.read("GET /exercises/:id/hours/:hour", show)
 }
 
 data NewRound is Json { stops: Round }
@@ -38,6 +41,19 @@ fn play(caller: SignedIn<Text>, request: Request, id: Str, hour: Int) -> Respons
     exercise.check_hour(hour) catch e { fail refusals.error_for(e) }
     exercise.play_hour()
     state.save(id, exercise)
-    http.empty(204)
+    http.json_of(200, report.report(exercise, hour))
+  })
+}
+
+fn show(caller: SignedIn<Text>, request: Request, id: Str, hour: Int) -> Report {
+  database.read(request, state => {
+    exercise = access.team_exercise(state, access.viewer_for(caller), id)
+
+    // A later hour's report would give away its floods.
+    if not 1 <= hour < exercise.storm.census.hour() {
+      fail error.not_found("that hour hasn't been played")
+    }
+
+    report.report(exercise, hour)
   })
 }

@@ -112,13 +112,16 @@ test "a round is played with its hour, and what doesn't fit carries over" with s
     expect plan(bo, exercise, 1, stops).status() == 204
     expect plan(ann, exercise, 1, stops).text_at("error") == "not_volunteer"
     expect play(bo, exercise, 1).text_at("error") == "not_trainer"
-    expect play(ann, exercise, 1).status() == 204
+    report = play(ann, exercise, 1)
+    expect report.text_at("events.0.text") == "bo calls the warning through Jelepara."
 
     kill()
     start([])
     board = bo.get(exercise)
     expect board.int_at("hour") == 2 and board.int_at("volunteers.0.position.place") == 0
     expect board.json_at("volunteers.0.round") == `[{"do":"wait"}]`
+    expect bo.get("{exercise}/hours/1").body == report.body
+    expect bo.get("{exercise}/hours/2").status() == 404
     expect plan(bo, exercise, 1, "").text_at("error") == "wrong_hour"
     expect plan(bo, exercise, 3, "").text_at("error") == "wrong_hour"
 

@@ -1,5 +1,6 @@
 // Small, hand-made pieces for the other tests.
 import random
+import ./exercise { Exercise, Seat }
 import ./household { Doubt, Household, HouseholdId }
 import ./invent
 import ./rounds { AtHouse, AtPlace, Stop, Topic, Visit }
@@ -115,4 +116,10 @@ pub fn random_round(edit rng: random.Rng, storm: Storm) -> List<Stop> {
   }
 
   round.filter(stop => stop.mistake(storm.census) is none)
+}
+
+// Wraps a storm in an exercise, in which every volunteer is called Bo.
+pub fn exercise_of(take storm: Storm) -> Exercise {
+  seats = storm.census.posts.map(_ => some(Seat { member: "bo", name: "Bo" }))
+  Exercise { title: "Drill", trainer: "ann", code: "code", seed: 0, office: 0, storm, seats }
 }
