@@ -59,6 +59,18 @@ pub fn invited_exercise(state: State, id: Str, code: Str) -> Exercise {
   exercise
 }
 
+// For the job that plays daily hours, which has no caller.
+pub fn due_exercise(state: State, tx: Tx, id: Str) -> Exercise {
+  claim if succeeds {
+    tx.user_id == "" and result.next_hour_at is some(due) and due <= tx.now
+  }
+
+  exercise = any_exercise(state, id)
+  is_due = exercise.next_hour_at is some(due) and due <= tx.now
+  if not is_due or tx.user_id != "" { fail error.other("only a job plays an hour, once it's due") }
+  exercise
+}
+
 pub fn own_volunteer(viewer: Viewer, exercise: Exercise) -> VolunteerId {
   claim if succeeds {
     exercise.seats.get(Int(result)) is some(some(seat)) and seat.member == viewer.member

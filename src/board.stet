@@ -3,7 +3,7 @@
 import json { Json }
 import ./census { Headcount, Leg, Party }
 import ./events { VolunteerId, last_hour_with_phones }
-import ./exercise { Exercise }
+import ./exercise { Exercise, Pace }
 import ./household { HouseholdId, Livestock }
 import ./journeys
 import ./mind { Weighing, mind_of }
@@ -17,6 +17,8 @@ pub data Board is Json {
   title: Text,
   union: Text,
   hour: Int?,  // The hour that's being planned. There's none after landfall.
+  pace: Pace,
+  next_hour_at: Moment?,
   flags: Int,
   do_phones_work: Bool,
   residents: Headcount,
@@ -77,6 +79,8 @@ pub fn board(id: Str, exercise: Exercise) -> Board {
     title: exercise.title,
     union: census.union.name,
     hour: exercise.hour(),
+    pace: exercise.pace,
+    next_hour_at: exercise.next_hour_at,
     flags: flags_in(census.hour()),
     do_phones_work: census.hour() <= last_hour_with_phones,
     residents: census.headcount(),

@@ -2,6 +2,7 @@
 import ./events { VolunteerId }
 import ./invent { Scenario, VillageSize }
 import ./rounds { Stop }
+import ./schedule
 import ./storm { Storm }
 import ./union { PlaceId }
 
@@ -14,6 +15,10 @@ pub type Round = List<Stop> where it.size <= 30
 // `round` is the stops that the volunteer has yet to make.
 pub data Seat { member: Text, name: Text, round: Round = [] }
 
+// The trainer plays a daily exercise's first hour, and the rest then play by themselves. In a
+// workshop, the trainer plays them all.
+pub type Pace = daily | workshop
+
 pub data Exercise {
   title: Title,
   trainer: Text,
@@ -21,6 +26,8 @@ pub data Exercise {
   seed: u32,
   office: PlaceId,  // Where volunteers start.
   storm: Storm,
+  pace: Pace = :daily,
+  next_hour_at: Moment? = none,  // When the next hour plays by itself, if it does.
 
   // One for each of the storm's volunteers. A seat that has been left stays empty.
   seats: List<Seat?> = [],
@@ -32,9 +39,10 @@ pub fn Exercise.new(
   code: Str,
   seed: u32,
   village_size: VillageSize,
+  pace: Pace = :daily,
 ) -> Exercise {
   Scenario { union, households, office } = invent.scenario(seed, village_size)
-  Exercise { title, trainer, code, seed, office, storm: Storm(union, households) }
+  Exercise { title, trainer, code, seed, office, storm: Storm(union, households), pace }
 }
 
 // Returns the hour that's being planned, or none after landfall.
@@ -56,7 +64,7 @@ pub fn Exercise.members(self) -> List<Text> {
   members
 }
 
-pub type Refusal = after_landfall | already_enrolled | team_full | wrong_hour
+pub type Refusal = after_landfall | already_enrolled | team_full | wrong_hour | plays_by_itself
 
 pub fn Exercise.enroll(edit self, member: Str, name: Str) -> VolunteerId {
   if @hour() is none { fail Refusal.after_landfall }
@@ -82,12 +90,25 @@ pub fn Exercise.plan(edit self, volunteer: VolunteerId, take round: Round) {
   seat.round = round
 }
 
+pub fn Exercise.play_by_hand(edit self, hour: Int, now: Moment) {
+  @check_hour(hour)
+  if @next_hour_at is not none { fail Refusal.plays_by_itself }
+  @play_hour(now)
+}
+
 // The stops that didn't fit in the hour stay on each round, for the next.
-pub fn Exercise.play_hour(edit self) {
+pub fn Exercise.play_hour(edit self, now: Moment) {
   var plans =
     @seats.map(seat => if seat is some(taken) { copy taken.round[..] } else { List<Stop>() })
   storm.play_hour(edit @storm, edit plans)
   for at, round in plans {
     if edit @seats[at] is some(seat) { seat.round = round }
+  }
+
+  is_scheduled = @pace is :daily and @hour() is not none
+  @next_hour_at = if is_scheduled {
+    schedule.next_hour_due(@next_hour_at else now, now)
+  } else {
+    none
   }
 }

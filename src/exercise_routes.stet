@@ -4,7 +4,7 @@ import server/http { Created, Reply, Request, Response, SignedIn }
 import server/verbs { Verbs }
 import ./access
 import ./board { Board }
-import ./exercise { Exercise, Title }
+import ./exercise { Exercise, Pace, Title }
 import ./invent { VillageSize }
 import ./state { database }
 import ./team_routes
@@ -18,6 +18,7 @@ pub fn add_routes(edit router: http.Router<Text>) {
 
 data NewExercise is Json {
   title: Title,
+  pace: Pace = :daily,
   seed: u32? = none,
   households_per_village: VillageSize = 8,
 }
@@ -34,7 +35,7 @@ fn create(caller: SignedIn<Text>, request: Request, new: NewExercise) -> Respons
     id = tx.new_id()
     seed = new.seed else u32(Random.below(1 << 32))
     code = team_routes.new_code()
-    exercise = Exercise(new.title, tx.user_id, code, seed, new.households_per_village)
+    exercise = Exercise(new.title, tx.user_id, code, seed, new.households_per_village, new.pace)
     state.save(id, exercise)
     Created(summary(id, exercise)).respond()
   })

@@ -2,17 +2,22 @@
 import error
 import json { Json }
 import server/http { Request, Response, SignedIn }
+import server/jobs
+import server/saved_state { Tx }
 import server/verbs { Verbs }
 import ./access
 import ./exercise { Round }
 import ./refusals
 import ./report { Report }
-import ./state { database }
+import ./state { State, database }
 
 pub fn add_routes(edit router: http.Router<Text>) {
   router.write("PUT /exercises/:id/hours/:hour/round", plan)
   router.write("POST /exercises/:id/hours/:hour/play", play)
   router.read("GET /exercises/:id/hours/:hour", show)
+  router.background(
+    () => jobs.when_due(database, state => state.exercises.times(it => it.due), play_due)
+  )
 }
 
 data NewRound is Json { stops: Round }
@@ -38,11 +43,16 @@ fn plan(caller: SignedIn<Text>, request: Request, id: Str, hour: Int, new: NewRo
 fn play(caller: SignedIn<Text>, request: Request, id: Str, hour: Int) -> Response {
   database.write(request, caller, (state, tx) => {
     var exercise = access.trained_exercise(state, access.writer_for(tx), id)
-    exercise.check_hour(hour) catch e { fail refusals.error_for(e) }
-    exercise.play_hour()
+    exercise.play_by_hand(hour, tx.now) catch e { fail refusals.error_for(e) }
     state.save(id, exercise)
     http.json_of(200, report.report(exercise, hour))
   })
+}
+
+fn play_due(edit state: State, edit tx: Tx, id: Str) {
+  var exercise = access.due_exercise(state, tx, id)
+  exercise.play_hour(tx.now)
+  state.save(id, exercise)
 }
 
 fn show(caller: SignedIn<Text>, request: Request, id: Str, hour: Int) -> Report {

@@ -21,6 +21,7 @@ import ./team_routes
 claim never uses private_rows.read_as except [
   access.team_exercise,
   access.invited_exercise,
+  access.due_exercise,
   state.State.rules,
 ]
 

@@ -22,8 +22,12 @@ test "an exercise is created once for each idempotency key, even across a crash"
   })
 }
 
-fn new_exercise(trainer: TestClient, title: Str = "Drill") -> Text {
-  body = json.object().put("title", title).put("seed", 1).put("households_per_village", 3)
+fn new_exercise(trainer: TestClient, title: Str = "Drill", pace: Str = "workshop") -> Text {
+  body = json.object()
+    .put("title", title)
+    .put("pace", pace)
+    .put("seed", 1)
+    .put("households_per_village", 3)
   "/exercises/{trainer.post("/exercises", body.finish()).text_at("id")}"
 }
 
@@ -98,9 +102,9 @@ fn play(trainer: TestClient, exercise: Str, hour: Int) -> Reply {
 }
 
 // Ann trains, and Bo is her volunteer.
-fn small_team() -> (TestClient, TestClient, Text) {
+fn small_team(pace: Str = "workshop") -> (TestClient, TestClient, Text) {
   (ann, bo) = (sign_up("ann"), sign_up("bo"))
-  exercise = new_exercise(ann)
+  exercise = new_exercise(ann, pace: pace)
   expect enroll(ann, exercise, bo).status() == 201
   (ann, bo, exercise)
 }
@@ -156,10 +160,63 @@ test "an hour is played once, and a round that races it is either played or refu
   })
 }
 
+test "once its trainer begins it, a daily exercise plays one hour each day" with scenarios {
+  with_server(() => {
+    (ann, bo, exercise) = small_team("daily")
+    wait(48h)
+    expect play(ann, exercise, 1).status() == 200
+    expect play(ann, exercise, 2).text_at("error") == "plays_by_itself"
+    expect plan(bo, exercise, 2, `{"do":"megaphone","place":4}`).status() == 204
+
+    wait(23h + 59m)
+    for hour in 2..=8 {
+      expect bo.get(exercise).int_at("hour") == hour
+      wait(day)
+    }
+
+    expect bo.get("{exercise}/hours/2").text_at("events.0.kind") == "megaphone"
+    expect bo.get("{exercise}/hours/8").status() == 200
+    expect not bo.get(exercise).contains("next_hour_at")
+  })
+}
+
+test "days of outage cost the team no hours" with scenarios {
+  with_server(() => {
+    (ann, bo, exercise) = small_team("daily")
+    expect play(ann, exercise, 1).status() == 200
+    kill()
+    wait(95h)
+    start([])
+    wait(24h)
+    expect bo.get(exercise).int_at("hour") == 3
+    wait(2h)
+    expect bo.get(exercise).int_at("hour") == 4
+  })
+}
+
+// This runs many times, with a crash, a power loss or a bad disk at each write in turn.
+test "whatever fails, an acknowledged round is played, and its hour is played once" with scenarios {
+  with_server(() => {
+    (ann, bo, exercise) = small_team("daily")
+    expect play(ann, exercise, 1).status() == 200
+    wait(23h + 59m)
+    planned = simulate(() => {
+      reply = plan(bo, exercise, 2, `{"do":"walk","place":5}`)
+      wait(2m)
+      reply
+    })
+
+    wait(10m)
+    board = bo.get(exercise)
+    expect board.int_at("hour") == 3
+    if planned.end is :status(204) { expect board.int_at("volunteers.0.position.place") == 5 }
+  })
+}
+
 // Creates one team. The next tests find each route by themselves.
 fn set_up_team(name: Str) -> Customer {
   (trainer, volunteer, spare) = (sign_up(name), sign_up("{name}1"), sign_up("{name}2"))
-  exercise = new_exercise(trainer, name)
+  exercise = new_exercise(trainer, name, "daily")
   for member in [volunteer, spare] { expect enroll(trainer, exercise, member).status() == 201 }
 
   board = trainer.get(exercise)
@@ -170,7 +227,8 @@ fn set_up_team(name: Str) -> Customer {
   stops = `{"do":"megaphone","place":4},`
     + json.object().put("do", "visit").put("household", farm).put("about", "livestock").finish()
   expect plan(volunteer, exercise, 1, stops).status() == 204
-  _ = play(trainer, exercise, 1)
+  expect play(trainer, exercise, 1).status() == 200
+  expect plan(volunteer, exercise, 2, stops).status() == 204
   Customer {
     people: [trainer, volunteer],
     leavers: [(spare, trainer.new_request("DELETE", "{exercise}/volunteers/1", ""))],

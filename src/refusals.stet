@@ -9,6 +9,8 @@ pub fn error_for(refusal: Refusal) -> error.Error {
     :already_enrolled => error.conflict("you're already a volunteer here", code: "already_enrolled")
     :team_full => error.conflict("an exercise can enroll at most 50 volunteers", code: "team_full")
     :wrong_hour => error.conflict("that isn't the hour that's being planned", code: "wrong_hour")
+    :plays_by_itself =>
+      error.conflict("this exercise plays one hour a day, by itself", code: "plays_by_itself")
   }
 }
 

@@ -7,12 +7,13 @@ import ./exercise { Exercise }
 
 const max_exercises_per_member = 200
 
-// Finds an exercise by its trainer or by any of its volunteers.
-pub data ExerciseIndexes { team: store.Index<Text> }
+// `team` finds an exercise by its trainer or by any of its volunteers.
+pub data ExerciseIndexes { team: store.Index<Text>, due: store.Due }
 
 pub ExerciseIndexes is store.Indexes<Text, Private<Exercise>> {
   fn add_keys(edit self, _id: Text, stored: Private<Exercise>) {
     for member in stored.read_for_index(@team).members() { @team.add(member) }
+    @due.add(stored.read_for_index(@due).next_hour_at)
   }
 }
 
@@ -65,7 +66,7 @@ pub State is saved_state.Stored {
       (some(earlier), some(later)) = (was, now) else return true
       reader = private_rows.read_as(earlier.owner)
       (some(old_one), some(new_one)) = (earlier.read(reader), later.read(reader)) else return false
-      keeps_the_past(old_one, new_one) and is_theirs_to_change(old_one, new_one, tx.user_id)
+      keeps_the_past(old_one, new_one) and is_theirs_to_change(old_one, new_one, tx.user_id, tx.now)
     })
 
     tx.guard_rule(
@@ -99,9 +100,13 @@ fn keeps_the_past(was: Exercise, now: Exercise) -> Bool {
 
 // Playing an hour shortens everyone's round. Otherwise a seat is changed only by its holder, or
 // emptied by the trainer.
-fn is_theirs_to_change(was: Exercise, now: Exercise, user_id: Str) -> Bool {
+fn is_theirs_to_change(was: Exercise, now: Exercise, user_id: Str, time: Moment) -> Bool {
   is_trainer = user_id == was.trainer
-  if now.storm.census.minute != was.storm.census.minute { return is_trainer }
+  if now.storm.census.minute != was.storm.census.minute {
+    return if was.next_hour_at is some(due) { due <= time } else { is_trainer }
+  }
+
+  if now.next_hour_at != was.next_hour_at { return false }
   if now.seats.size < was.seats.size { return false }
   for at, seat in now.seats {
     earlier = was.seats.get(at) else none

@@ -44,14 +44,26 @@ test "nobody else plans a volunteer's round, and only the trainer can take their
   expect may_change(user, exercise => exercise.vacate(0)) == (user == "bo" or user == "ann")
 }
 
-test "only the trainer plays an hour, one at a time, and none is taken back" {
-  expect may_change("ann", exercise => exercise.play_hour())
-  expect not may_change("bo", exercise => exercise.play_hour())
-  expect not may_change("ann", exercise => for _ in 0..2 { exercise.play_hour() })
+test "only the trainer plays the first hour, one at a time, and none is taken back" {
+  expect may_change("ann", exercise => exercise.play_hour(Moment.epoch()))
+  expect not may_change("bo", exercise => exercise.play_hour(Moment.epoch()))
+  expect not may_change("ann", exercise => for _ in 0..2 { exercise.play_hour(Moment.epoch()) })
   expect not may_change(
     "ann",
     exercise => exercise.storm = Exercise("Drill", "ann", "code", 2, 3).storm,
   )
+}
+
+test "a daily hour can't be played early, even by the trainer" {
+  var before = State {}
+  add_exercise(edit before, "ann", "0")
+  change(edit before, exercise => exercise.play_hour(Moment.epoch()))
+
+  (user, after_start, is_due) = each(("ann", 23h, false), ("", 23h, false), ("", 24h, true))
+  var after = copy before, tx = saved_state.fake_tx(user, Moment.epoch() + after_start)
+  change(edit after, exercise => exercise.play_hour(Moment.epoch() + after_start))
+  saved_state.run_rules(before, after, edit tx)
+  expect (tx.broken_rule is none) == is_due
 }
 
 test "a member is in at most 200 exercises" {
