@@ -3,7 +3,8 @@
 import random
 import ./census { Census }
 import ./events { Event }
-import ./household { Household }
+import ./hindsight { Remedy }
+import ./household { Household, HouseholdId }
 import ./rounds { Stop }
 import ./samples
 import ./union { PlaceId }
@@ -15,8 +16,12 @@ data Heard {
   of_livestock: Bool = false,
 }
 
+fn flags_at(minute: Int) -> Int {
+  if minute < 120 { 1 } else if minute < 300 { 2 } else { 3 }
+}
+
 fn Heard.add(edit self, household: Household, event: Event, census: Census) {
-  flags = if event.minute < 120 { 1 } else if event.minute < 300 { 2 } else { 3 }
+  flags = flags_at(event.minute)
   match event.what {
     :megaphone(_, village) if village == household.village and not household.is_outlying => {
       @warning = max(@warning, flags)
@@ -90,5 +95,61 @@ test "households leave just when the model says, and everyone is accounted for" 
   for place in storm.census.union.places {
     inside = storm.census.parties.filter(party => party.whereabouts == :in_shelter(place.id))
     expect inside.sum(party => party.household.residents) <= place.capacity
+  }
+}
+
+// Returns whether the model's household would have gone, with these remedies at that minute.
+fn Heard.is_enough_with(
+  self,
+  household: Household,
+  remedies: [Remedy],
+  minute: Int,
+  gone: [HouseholdId],
+) -> Bool {
+  var heard = self
+  for remedy in remedies {
+    match remedy {
+      :megaphone => if not household.is_outlying {
+        heard.warning = max(heard.warning, flags_at(minute))
+      }
+      :warning_visit => heard.warning = max(heard.warning, flags_at(minute) + 2)
+      :livestock_moved => heard.of_livestock = true
+      :word_of_relatives => heard.of_relatives = true
+      :neighbor_leaving(neighbor) => {
+        expect household.trusts.has(neighbor.household) and not gone.has(neighbor.household)
+        heard.neighbors += 1
+      }
+    }
+  }
+
+  heard.is_enough(household)
+}
+
+test "everyone who stayed has a remedy, which the model finds enough and no more" (seed: u32) {
+  storm = samples.random_storm(seed)
+  for party in storm.census.parties.filter(party => party.whereabouts is :home) {
+    household = party.household
+    last = hindsight.last_chance(storm.census.union, household.village)
+    var heard = Heard {}, gone = List<HouseholdId>()
+    for event in storm.log.filter(event => event.minute < last) {
+      heard.add(household, event, storm.census)
+      if event.what is :left(id, _) { gone.push(id) }
+    }
+
+    known = hindsight.known_before(household, storm.log, last)
+    sets = hindsight.smallest_remedies(household, known, last - 10)
+    expect not sets.is_empty()
+    for set in sets {
+      if set.is_empty() { expect household.escort_for is not none }
+      expect heard.is_enough_with(household, set, last - 10, gone)
+      for spared in set {
+        expect not heard.is_enough_with(
+          household,
+          set.filter(each => each != spared),
+          last - 10,
+          gone,
+        )
+      }
+    }
   }
 }

@@ -123,3 +123,11 @@ pub fn exercise_of(take storm: Storm) -> Exercise {
   seats = storm.census.posts.map(_ => some(Seat { member: "bo", name: "Bo" }))
   Exercise { title: "Drill", trainer: "ann", code: "code", seed: 0, office: 0, storm, seats }
 }
+
+// A whole storm, played at random by four volunteers.
+pub fn random_storm(seed: u32) -> Storm {
+  var storm = invented(seed, 4, 4), rng = random.new(seed), plans = List<List<Stop>>()
+  for _ in 0..4 { plans.push(random_round(edit rng, storm)) }
+  while not storm.census.is_over() { play_hour(edit storm, edit plans) }
+  storm
+}
