@@ -1,9 +1,11 @@
 // The routes that set up exercises and show them.
+import error
 import json { Json }
 import server/http { Created, Reply, Request, Response, SignedIn }
 import server/verbs { Verbs }
 import ./access
 import ./board { Board }
+import ./debrief { Debrief }
 import ./exercise { Exercise, Pace, Title }
 import ./invent { VillageSize }
 import ./state { database }
@@ -13,6 +15,7 @@ pub fn add_routes(edit router: http.Router<Text>) {
   router.write("POST /exercises", create)
   router.read("GET /exercises", list)
   router.read("GET /exercises/:id", show)
+  router.read("GET /exercises/:id/debrief", show_debrief)
   router.write("DELETE /exercises/:id", delete)
 }
 
@@ -54,6 +57,17 @@ fn show(caller: SignedIn<Text>, request: Request, id: Str) -> Board {
     request,
     state => board.board(id, access.team_exercise(state, access.viewer_for(caller), id)),
   )
+}
+
+fn show_debrief(caller: SignedIn<Text>, request: Request, id: Str) -> Debrief {
+  database.read(request, state => {
+    exercise = access.trained_exercise(state, access.viewer_for(caller), id)
+    if exercise.hour() is not none {
+      fail error.conflict("the debrief comes after landfall", code: "before_landfall")
+    }
+
+    debrief.debrief(exercise)
+  })
 }
 
 fn delete(caller: SignedIn<Text>, request: Request, id: Str) -> Response {

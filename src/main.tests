@@ -135,6 +135,21 @@ test "a round is played with its hour, and what doesn't fit carries over" with s
   })
 }
 
+test "the debrief is the trainer's, once the storm is over" with scenarios {
+  with_server(() => {
+    (ann, bo, exercise) = small_team()
+    for hour in 1..=8 {
+      expect ann.get("{exercise}/debrief").text_at("error") == "before_landfall"
+      expect play(ann, exercise, hour).status() == 200
+    }
+
+    expect bo.get("{exercise}/debrief").status() == 403
+    debrief = ann.get("{exercise}/debrief")
+    expect debrief.int_at("seed") == 1 and debrief.int_at("stayed.size") == 18
+    expect debrief.text_at("stayed.0.reason") == "never_warned"
+  })
+}
+
 test "a round with a mistake is refused whole, and the stop is named" with scenarios {
   with_server(() => {
     (_, bo, exercise) = small_team()
@@ -229,6 +244,11 @@ fn set_up_team(name: Str) -> Customer {
   expect plan(volunteer, exercise, 1, stops).status() == 204
   expect play(trainer, exercise, 1).status() == 200
   expect plan(volunteer, exercise, 2, stops).status() == 204
+
+  finished = new_exercise(trainer, name)
+  expect enroll(trainer, finished, volunteer).status() == 201
+  for hour in 1..=8 { expect play(trainer, finished, hour).status() == 200 }
+  expect trainer.get("{finished}/debrief").status() == 200
   Customer {
     people: [trainer, volunteer],
     leavers: [(spare, trainer.new_request("DELETE", "{exercise}/volunteers/1", ""))],

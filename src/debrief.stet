@@ -1,0 +1,192 @@
+// The trainer's account of a finished storm.
+import json { Json }
+import ./board { PlaceView }
+import ./census { Headcount, Leg }
+import ./events { VolunteerId }
+import ./exercise { Exercise }
+import ./hindsight { Remedy, known_before }
+import ./household { Household, HouseholdId }
+import ./journeys
+import ./mind { Weighing, is_persuaded, mind_of }
+import ./report { household_name }
+import ./storm { Storm }
+import ./storm_time { Minute, hour_of, turn_minutes }
+import ./union { PlaceId }
+
+// Each household is in one of `reached_shelter`, `on_path` and `stayed`.
+pub data Debrief is Json {
+  seed: u32,
+  residents: Headcount,
+  shelters: List<PlaceView>,
+  reached_shelter: List<Sheltered>,
+  on_path: List<Caught>,
+  stayed: List<Stayer>,
+  volunteers: List<Effort>,
+}
+
+pub data Who { id: HouseholdId, name: Text, residents: Int }
+pub data Time { hour: Int, minute: Int }
+
+// `weighing` is as it stood when the household left, and `followed` is the trusted neighbors that
+// it had seen go.
+pub data Departure { at: Time, weighing: Weighing, followed: List<HouseholdId> }
+
+pub data Sheltered { household: Who, left: Departure, shelter: PlaceId }
+
+// A household that isn't stranded was still walking at landfall.
+pub data Caught {
+  household: Who,
+  left: Departure,
+  leg: Leg,
+  is_stranded: Bool,
+  turned_away_from: List<PlaceId>,
+}
+
+pub type Reason = never_warned | not_persuaded | persuaded_too_late | no_escort
+
+// `weighing` is as it stood at the household's last chance to leave. Any one of
+// `would_have_left_with` would have been enough.
+pub data Stayer {
+  household: Who,
+  reason: Reason,
+  last_chance: Time,
+  weighing: Weighing,
+  would_have_left_with: List<Lesson>,
+}
+
+pub data Lesson { remedies: List<Remedy>, needs_escort: Bool, text: Text }
+
+pub data Effort {
+  id: VolunteerId,
+  name: Text,
+  megaphones: Int,
+  visits: Int,
+  escorts: Int,
+  is_in_shelter: Bool,
+}
+
+pub fn debrief(exercise: Exercise) -> Debrief {
+  storm = exercise.storm
+  var reached_shelter = List<Sheltered>(), on_path = List<Caught>(), stayed = List<Stayer>()
+  for party in storm.census.parties {
+    household = party.household
+    match party.whereabouts {
+      :home => stayed.push(stayer(household, storm))
+      :on_path(leg) => on_path.push(caught(household, leg, storm))
+      :in_shelter(shelter) => reached_shelter.push(Sheltered {
+        household: who(household, storm),
+        left: departure(household, storm),
+        shelter,
+      })
+    }
+  }
+
+  Debrief {
+    seed: exercise.seed,
+    residents: storm.census.headcount(),
+    shelters: board.places(storm).filter(place => place.capacity is not none),
+    reached_shelter,
+    on_path,
+    stayed,
+    volunteers: List.filled_by(exercise.seats.size, at => effort(VolunteerId(at), exercise)),
+  }
+}
+
+fn who(household: Household, storm: Storm) -> Who {
+  Who {
+    id: household.id,
+    name: household_name(household, storm.census.union),
+    residents: household.residents,
+  }
+}
+
+fn time_of(minute: Minute) -> Time { Time { hour: hour_of(minute), minute: minute % 60 } }
+
+fn departure(household: Household, storm: Storm) -> Departure {
+  left = storm.log.first_where(event => event.what == :left(household.id, household.village))
+    else panic("every departure is logged")
+  known = mind_of(household, known_before(household, storm.log, left.minute))
+  Departure {
+    at: time_of(left.minute),
+    weighing: known.weigh(household),
+    followed: known.trusted_gone,
+  }
+}
+
+fn caught(household: Household, leg: Leg, storm: Storm) -> Caught {
+  Caught {
+    household: who(household, storm),
+    left: departure(household, storm),
+    leg,
+    is_stranded: journeys.is_stranded(storm.log, household.id),
+    turned_away_from: mind_of(household, storm.log).full_shelters,
+  }
+}
+
+fn stayer(household: Household, storm: Storm) -> Stayer {
+  last = hindsight.last_chance(storm.census.union, household.village)
+  known = known_before(household, storm.log, last)
+  weighing = mind_of(household, known).weigh(household)
+  reason: Reason = if weighing.shortfall() == 0 {
+    :no_escort
+  } else if is_persuaded(household, storm.log) {
+    :persuaded_too_late
+  } else if weighing.warning == 0 {
+    :never_warned
+  } else {
+    :not_persuaded
+  }
+
+  lessons = hindsight.smallest_remedies(household, known, last - turn_minutes).map(remedies => {
+    var parts = remedies.map(remedy => describe(remedy, household, storm, last))
+    if household.escort_for is some(resident) { parts.push("an escort for {resident}") }
+    Lesson { remedies, needs_escort: household.needs_escort(), text: parts.join(", and ") }
+  })
+
+  Stayer {
+    household: who(household, storm),
+    reason,
+    last_chance: time_of(last),
+    weighing,
+    would_have_left_with: lessons,
+  }
+}
+
+fn describe(remedy: Remedy, household: Household, storm: Storm, last: Minute) -> Text {
+  flags = storm_time.flags_in(hour_of(last)).with_noun("flag", "flags")
+  match remedy {
+    :megaphone => "a megaphone warning at {flags}"
+    :warning_visit => "a warning at the door at {flags}"
+    :livestock_moved => "getting its {household.livestock.name} onto high ground"
+    :neighbor_leaving(neighbor) =>
+      "seeing {storm.census.party(neighbor.household).household.name}'s household leave"
+    :word_of_relatives => {
+      kin = storm.census.party(
+        household.relatives else panic("only those with relatives wait for word")
+      ).household
+      name = household_name(kin, storm.census.union)
+      had_left =
+        storm.log.any(event => event.minute < last and event.what == :left(kin.id, kin.village))
+      if had_left { "word that {name} had left" } else { "{name} leaving first, with word of it" }
+    }
+  }
+}
+
+fn effort(id: VolunteerId, exercise: Exercise) -> Effort {
+  census = exercise.storm.census
+  deeds = exercise.storm.log.map(event => event.what).filter(what => what.volunteer() == id)
+  (offers, unused) = (
+    deeds.count(what => what is :offered_escort(_, _)),
+    deeds.count(what => what is :escort_unused(_, _)),
+  )
+  is_still_offering =
+    census.post(id) is :escorting(household) and census.party(household).whereabouts is :home
+  Effort {
+    id,
+    name: report.volunteer_name(exercise, id),
+    megaphones: deeds.count(what => what is :megaphone(_, _)),
+    visits: deeds.count(what => what.visited() is not none) - offers - unused,
+    escorts: offers - unused - if is_still_offering { 1 } else { 0 },
+    is_in_shelter: census.post(id) is :at(place) and census.union.place(place).is_shelter(),
+  }
+}

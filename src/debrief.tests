@@ -1,0 +1,82 @@
+import ./rounds { Stop }
+import ./samples { escort, exercise_of, family, frail_family, megaphone, played, visit, waits }
+import ./storm { play_hour }
+
+fn debrief_of(households: [Household], round: List<Stop>) -> Debrief {
+  debrief(exercise_of(played(households, [round], 8)))
+}
+
+fn Stayer.lessons(self) -> List<Text> { @would_have_left_with.map(lesson => lesson.text) }
+
+test "the debrief says who reached shelter, when they left and whom they followed" {
+  told = debrief_of([family(0, 1), Household { ..family(1, 3), trusts: [0] }], [megaphone(0)])
+  expect told.residents == Headcount { at_home: 0, on_path: 0, in_shelter: 6 }
+  expect told.reached_shelter.map(each => each.shelter) == [2, 3]
+  expect told.reached_shelter[1].left == Departure {
+    at: Time { hour: 1, minute: 20 },
+    weighing: Weighing { warning: 1, neighbors: 2, doubt: 3, livestock: 0, relatives: 0 },
+    followed: [0],
+  }
+}
+
+test "the debrief says why each household stayed, and what would have changed its mind" {
+  households = [
+    Household { ..family(0, 1), is_outlying: true },
+    Household { ..family(1, 4), trusts: [0], livestock: :cattle },
+    frail_family(2, 1),
+    family(3, 2),
+  ]
+  stayed = debrief_of(households, [megaphone(0)] + waits(12) + [megaphone(0)]).stayed
+  expect stayed.map(each => each.reason)
+    == [:never_warned, :not_persuaded, :no_escort, :persuaded_too_late]
+  expect stayed.all(each => each.last_chance == Time { hour: 2, minute: 50 })
+  expect stayed[0].lessons() == ["a warning at the door at 1 flag"]
+  expect stayed[1].lessons() == [
+    "a warning at the door at 1 flag, and getting its cattle onto high ground, and seeing Family 0's household leave",
+  ]
+  expect stayed[2].lessons() == ["an escort for a grandmother"]
+}
+
+test "the debrief says whether the relatives that a household waited for had left" {
+  var union = samples.small_union()
+  union.paths[3].floods_in = none
+  households = [
+    Household { ..family(0, 4), relatives: some(1) },
+    Household { ..family(1, 4), village: 1 },
+  ]
+  (relatives_warned, lesson) = each(
+    (true, "word that Family 1's household in Market had left"),
+    (false, "Family 1's household in Market leaving first, with word of it"),
+  )
+
+  // Both are visited after the phones have failed.
+  var storm = Storm(union, households)
+  var plans = [waits(30) + [visit(0)] + if relatives_warned { [visit(1)] } else { waits(1) }]
+  _ = storm.add_volunteer(0)
+  for _ in 0..8 { play_hour(edit storm, edit plans) }
+  expect debrief(exercise_of(storm)).stayed[0].lessons() == [lesson]
+}
+
+test "the debrief counts what each volunteer did" {
+  round: List<Stop> = [megaphone(0), escort(1), visit(1), escort(0)]
+  [effort] =
+    debrief_of([frail_family(0, 1), frail_family(1, 6)], round).volunteers else panic("there's one")
+  expect effort
+    == Effort { id: 0, name: "Bo", megaphones: 1, visits: 1, escorts: 1, is_in_shelter: true }
+}
+
+test "the debrief accounts for every resident once" (seed: u32) {
+  storm = samples.random_storm(seed)
+  told = debrief(exercise_of(storm))
+  groups = [
+    told.stayed.map(each => each.household),
+    told.on_path.map(each => each.household),
+    told.reached_shelter.map(each => each.household),
+  ]
+  expect groups.flat_map(group => group.map(each => each.id)).sorted()
+    == storm.census.parties.map(party => party.household.id)
+  expect groups.map(group => group.sum(each => each.residents))
+    == [told.residents.at_home, told.residents.on_path, told.residents.in_shelter]
+  expect told.reached_shelter.all(each => each.left.weighing.shortfall() == 0)
+  expect told.stayed.all(each => each.lessons().all(text => not text.is_empty()))
+}
