@@ -1,14 +1,23 @@
-// Runs the built server, for what a simulation can't show: real sockets, files and speed.
-// PROGRAM is the server's path, PORT is a free port, and URL is that port's address.
+// Plays the largest exercise that the limits allow on the built server, with real sockets and
+// files. PROGRAM is the server's path, PORT is a free port, and URL is that port's address.
 import exec
 import json { Json }
 import settings
 import unix
 import web
 
-data Login is Json { name: Text, password: Text }
-data Joined is Json { token: Text }
+data Token is Json { token: Text }
 data Summary is Json { id: Text }
+data Summaries is Json { exercises: List<Summary> }
+data Invitation is Json { code: Text }
+data Headcount is Json { at_home: Int, on_path: Int, in_shelter: Int }
+data Counted is Json { residents: Headcount }
+
+const volunteer_count = 50
+const household_count = 120
+const stops_per_round = 30
+const exercise_count = 200
+const largest = `{"title":"Drill","pace":"workshop","seed":1,"households_per_village":20}`
 
 // Starts the server, and waits until it says that it's ready.
 fn start() -> exec.Child {
@@ -19,13 +28,64 @@ fn start() -> exec.Child {
   server
 }
 
-fn main() {
+fn sign_up(name: Str) -> web.Client {
   url = settings.url("URL") else panic("URL isn't set")
-  var api = web.Client { site: web.site(url) }, server = start()
-  login = Login { name: "ann", password: "a long password" }
-  token = api.post_json<Joined>("/join", json.encode(login)).token
-  api.auth = web.bearer_from_secret(copy token, url)
-  _ = api.post_json<Summary>("/exercises", `{"title":"Drill"}`)
+  var client = web.Client { site: web.site(url) }
+  login = json.object().put("name", name).put("password", "a long password").finish()
+  token = client.post_json<Token>("/join", login).token
+  client.auth = web.bearer_from_secret(copy token, url)
+  client
+}
+
+// Once households have left, most of these stops are skipped, which makes the longest log.
+fn round_for(volunteer: Int) -> Text {
+  stops = List.filled_by(stops_per_round, stop => {
+    json.object()
+      .put("do", "visit")
+      .put("household", (volunteer * 7 + stop) % household_count)
+      .finish()
+  })
+
+  `{"stops":[` + stops.join(",") + "]}"
+}
+
+fn total(count: Headcount) -> Int { count.at_home + count.on_path + count.in_shelter }
+
+fn main() {
+  var server = start(), volunteers = List<web.Client>()
+  trainer = sign_up("trainer")
+  id = trainer.post_json<Summary>("/exercises", largest).id
+  invitation = trainer.get_json<Invitation>("/exercises/{id}/invitation")
+  for number in 0..volunteer_count {
+    volunteer = sign_up("volunteer{number}")
+    _ = volunteer.post("/exercises/{id}/volunteers", :json(json.encode(invitation)))
+    volunteers.push(volunteer)
+  }
+
+  population = total(trainer.get_json<Counted>("/exercises/{id}").residents)
+  for hour in 1..=8 {
+    for number, volunteer in volunteers {
+      plan = web.Request { method: "PUT", body: :json(round_for(number)) }
+      _ = volunteer.request("/exercises/{id}/hours/{hour}/round", plan)
+    }
+
+    _ = trainer.request("/exercises/{id}/hours/{hour}/play", web.Request { method: "POST" })
+    if total(trainer.get_json<Counted>("/exercises/{id}").residents) != population {
+      panic("someone is missing")
+    }
+  }
+
+  for _ in 1..exercise_count { _ = trainer.post_json<Summary>("/exercises", largest) }
+  debrief = trainer.get("/exercises/{id}/debrief").body
+  if json.decode<Counted>(debrief).residents.in_shelter == 0 { panic("nobody reached shelter") }
+
+  // It's all really on the disk.
+  _ = exec.stop(server, :kill, 0s)
+  server = start()
+  if trainer.get("/exercises/{id}/debrief").body != debrief { panic("the debrief has changed") }
+  if trainer.get_json<Summaries>("/exercises").exercises.size != exercise_count {
+    panic("an exercise is lost")
+  }
 
   // On Windows, :term is a kill.
   stopped = exec.stop(server, :term, 10s)
