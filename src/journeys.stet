@@ -13,10 +13,6 @@ pub fn set_out(edit census: Census, edit log: List<Event>) {
   // Decisions rest on earlier turns alone, so the order of the households doesn't matter.
   earlier = copy log
   for at in 0..census.parties.size {
-    invariant only_persuaded_left(old census.parties, census.parties, earlier)
-    invariant earlier.is_prefix_of(log)
-    invariant if is_truthful(old log, old census.parties) { is_truthful(log, census.parties) }
-
     id = HouseholdId(at)
     wants_to_go = match census.party(id).whereabouts {
       :home => is_persuaded(census.party(id).household, earlier)
@@ -45,7 +41,6 @@ fn take_path(edit census: Census, edit log: List<Event>, id: HouseholdId) {
   (minute, is_home) = (census.minute, party.whereabouts is :home)
   loop {
     invariant census.parties == old census.parties and (old log).is_prefix_of(log)
-    invariant if is_truthful(old log, old census.parties) { is_truthful(log, census.parties) }
 
     known = mind_of(party.household, log)
     shelters = census.union.shelters().filter(shelter => not known.full_shelters.has(shelter))
@@ -73,9 +68,6 @@ pub fn arrive(edit census: Census, edit log: List<Event>) {
 
   minute = census.minute
   for at in 0..census.parties.size {
-    invariant same_at_home(old census.parties, census.parties) and (old log).is_prefix_of(log)
-    invariant if is_truthful(old log, old census.parties) { is_truthful(log, census.parties) }
-
     id = HouseholdId(at)
     :on_path(leg) = census.party(id).whereabouts else continue
     is_at_door = leg.minutes_left == 0 and census.union.place(leg.to).is_shelter()

@@ -62,12 +62,8 @@ pub fn take_turns(edit census: Census, edit log: List<Event>, edit plans: [List<
   claim if is_truthful(old log, census.parties) { is_truthful(log, census.parties) }
 
   for at in 0..plans.size {
-    invariant census.parties == old census.parties and (old log).is_prefix_of(log)
-    invariant if is_truthful(old log, census.parties) { is_truthful(log, census.parties) }
-
     minute = census.minute
     for what in take_turn(edit census, VolunteerId(at), edit plans[at]) {
-      invariant (old log).is_prefix_of(log)
       invariant if is_truthful(old log, census.parties) { is_truthful(log, census.parties) }
 
       log.push(Event { minute, what })

@@ -7,12 +7,7 @@ pub fn next_hour_due(last_due: Moment, now: Moment) -> Moment {
   claim if now <= last_due + 12h { result == last_due + 24h } else { result <= now + 36h }
 
   var due = last_due + 24h
-  while due < now + 12h {
-    invariant due >= last_due + 24h
-    invariant due == last_due + 24h or (now > last_due + 12h and due <= now + 36h)
-
-    due += 24h
-  }
+  while due < now + 12h { due += 24h }
 
   due
 }
