@@ -18,3 +18,29 @@
 5. What the debrief says would have changed a household's mind really would have.
 6. A daily exercise plays one storm hour a day, and an hour that has been played never changes.
 7. Only my team sees our exercise, and nobody else plans my round.
+
+## Other rules
+- Households decide at the start of a turn, so they act on news one turn after it happens. An event's
+  time is the start of its turn.
+- Whoever is on a path as it floods wades on to its end.
+- A household that has left never goes back. With no way to a shelter that might have room, it's
+  stranded for good, is counted on its last path, and keeps its escort.
+- A shelter takes a whole household or none of it. Volunteers take up no room, and aren't residents.
+- A household that's persuaded but knows of no way out stays at home.
+- Volunteers have radios. They avoid flooded paths, see water rising an hour ahead, and skip at no
+  cost a stop that they can't reach, or whose household has left.
+- An escort persuades nobody. If the household doesn't set out in the next turn, the escort moves on.
+- A new round takes effect once the path or the escort that's under way is finished. A round with a
+  stop that makes no sense is refused whole.
+- Volunteers start at Hatkhola, and can join until landfall. The trainer can be one too.
+- When a volunteer leaves, their round and their name go, but they finish any escort. When the
+  trainer removes one, the invitation's code changes.
+- Deleting an account deletes the exercises that it trains, and leaves the others.
+- After an outage, a daily exercise plays only the one hour that was due. The next keeps its time of
+  day, and is at least 12 hours later.
+- The debrief judges a household that stayed at its last chance, which is the last turn in which its
+  village had a dry way to any shelter. A remedy would have changed its mind by then, but might not
+  have left it time to arrive, or room when it did.
+- The same seed and size always give the same union. Only the debrief shows the seed.
+- An exercise enrolls at most 50 volunteers, counting those who have left. A member is in at most 200
+  exercises.

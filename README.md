@@ -1,3 +1,106 @@
 # Door to Door Warning
 
-An HTTP service for a cooperative cyclone exercise. SPEC.md describes it.
+An HTTP service for a cooperative cyclone exercise. A trainer invents a union of six villages, and a
+team of volunteers has eight storm hours, one each day, to get its households to shelter. Households
+decide for themselves, mostly by watching the neighbors that they trust. After landfall, the
+trainer's debrief shows who reached shelter, who stayed and what would have changed their minds.
+
+## Running it
+
+    stet build
+    tmp/main
+
+It listens on 127.0.0.1:8080 and saves in data/. `HOST`, `PORT` and `DATA` change those, and `HOSTS`
+lists the names that it answers to. This plays a workshop, which doesn't wait a day between hours:
+
+    api=127.0.0.1:8080
+    sign_up() { curl -s $api/join --json '{"name": "'$1'", "password": "a long password"}' | jq -r .token; }
+    trainer="Authorization: Bearer $(sign_up ayesha)"
+    rina="Authorization: Bearer $(sign_up rina)"
+
+    id=$(curl -s $api/exercises -H "$trainer" --json '{"title": "Drill", "pace": "workshop", "seed": 3}' | jq -r .id)
+    drill=$api/exercises/$id
+    curl -s $drill/volunteers -H "$rina" --json "$(curl -s $drill/invitation -H "$trainer")"
+
+    curl -s -X PUT $drill/hours/1/round -H "$rina" \
+      --json '{"stops": [{"do": "megaphone", "place": 2}, {"do": "visit", "household": 16}]}'
+    for hour in 1 2 3 4 5 6 7 8; do
+      curl -s -X POST $drill/hours/$hour/play -H "$trainer" | jq -r '.events[].text'
+    done
+    curl -s $drill/debrief -H "$trainer" | jq '.residents, .stayed[0]'
+
+## Routes
+
+| Route | Who | What it does |
+|-|-|-|
+| `POST /join`, `POST /login` | anyone | Takes `name` and `password`, and returns a bearer `token` |
+| `POST /logout`, `DELETE /me` | a member | Ends the session, or deletes the account |
+| `POST /exercises` | a member, who becomes its trainer | Takes `title`, and optionally `pace` (`daily` or `workshop`), `seed` and `households_per_village` (3 to 20, or else 8) |
+| `GET /exercises` | a member | Lists those that they train or volunteer in |
+| `GET /exercises/:id` | the team | The board: places, paths, households, and everyone's position and round |
+| `DELETE /exercises/:id` | the trainer | Deletes it |
+| `GET /exercises/:id/invitation` | the trainer | The `code` to give to volunteers |
+| `POST /exercises/:id/volunteers` | a member who has the `code` | Joins the team |
+| `DELETE /exercises/:id/volunteers/:volunteer` | that volunteer, or the trainer | Leaves the team, or removes them |
+| `PUT /exercises/:id/hours/:hour/round` | a volunteer | Replaces their round with up to 30 `stops` |
+| `POST /exercises/:id/hours/:hour/play` | the trainer | Plays the hour. In a daily exercise that's only hour 1, and the rest follow every 24 hours |
+| `GET /exercises/:id/hours/:hour` | the team | What happened in an hour that has been played |
+| `GET /exercises/:id/debrief` | the trainer | The debrief, after landfall |
+
+A refusal looks like `{"error": "wrong_hour", "message": "…"}`.
+
+## How it's played
+
+An hour is six turns of ten minutes. A volunteer walks to each stop by the quickest dry way, and
+spends a turn there. Stops that don't fit in the hour carry over to the next.
+
+| Stop | What it does |
+|-|-|
+| `{"do": "megaphone", "place": 0}` | Warns a whole village, apart from its outlying houses |
+| `{"do": "visit", "household": 0}` | Warns one household, more strongly |
+| `{"do": "visit", "household": 0, "about": "livestock"}` | Gets its animals onto high ground |
+| `{"do": "visit", "household": 0, "about": "relatives"}` | Tells it that its relatives have left, if they have |
+| `{"do": "escort", "household": 0}` | Goes all the way to shelter, at half speed, with a household that needs an escort, if it's ready to leave |
+| `{"do": "walk", "place": 7}` | Just goes there, and spends no turn on arriving |
+| `{"do": "wait"}` | Lets a turn pass |
+
+A household leaves once its reasons to go weigh as much as its reasons to stay. The board shows that
+weighing, and whom the household trusts, only after a volunteer has called at its door.
+
+| To go | Weight | To stay | Weight |
+|-|-|-|-|
+| The strongest warning that it has heard | 1 for each flag, and 2 more if at the door | Its own doubt | 1 to 6 |
+| Each trusted neighbor that it has seen leave | 2 | Goats, or cattle | 1, or 3 |
+| | | Relatives who, for all it knows, are at home | 2 |
+
+One flag flies in hours 1 and 2, two in hours 3 to 5, and three after that. So early warnings are
+weak, but low paths flood in hour 4 or 5, and middle ones in hours 6 to 8. Relatives phone as they
+leave, until the network fails after hour 4. A household makes for the nearest shelter, and learns
+that it's full, or that a path has flooded, only by getting there.
+
+## What's proved, and what's tested
+
+Proved, for every storm:
+- A household leaves home only if the news that had reached it before that turn was enough, and
+  never without a warning or a trusted neighbor's departure. A warning counts only from a megaphone
+  within earshot or a visit to that house. A departure counts only if it really happened, and was in
+  the same village, phoned in by relatives or told at the door.
+- In their turn, a volunteer warns only where they're standing, and brings word only of relatives
+  who have left.
+- A household that needs an escort has one for as long as it's on a path.
+- No resident is lost or added. Each is counted once, at home, on a path or in a shelter, and no
+  shelter holds more than its capacity.
+- No household or volunteer steps onto a flooded path.
+- Playing a turn never rewrites earlier events.
+
+It's also proved that a saved exercise is only handed to its team, to someone with its code, or to
+the job that plays an hour that's due. That each route asks for the right one of those is only tested.
+
+Checked on every call: each remedy in the debrief is put through the household's own decision. Each
+save is refused if it rewrites an hour's events, plays a daily hour early or, between hours, changes
+someone else's round.
+
+Only tested: the weights, and that a persuaded household does leave, against a plain model of whole
+storms; that a household chooses its way only by what it has met itself; that the debrief's remedies
+have nothing to spare, and its wording; what the board hides; one hour a day, through crashes and
+outages; and that megaphones alone aren't enough to do well.
