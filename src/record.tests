@@ -1,0 +1,169 @@
+// Checks the storm's record against what people did. model.tests believes the record, so these
+// tests work it out afresh, from the rounds and from where everyone stood before and after a turn.
+import random
+import ./census { Census, Post }
+import ./events { Happening, VolunteerId }
+import ./household { HouseholdId }
+import ./rounds { Stop }
+import ./samples
+import ./union { Footpath, PlaceId }
+
+data Turn {
+  before: Census,
+  after: Census,
+  planned: List<List<Stop>>,
+  remaining: List<List<Stop>>,
+  recorded: List<Happening>,
+}
+
+fn random_turns(seed: u32) -> List<Turn> {
+  var rng = random.new(seed), plans = List<List<Stop>>(), turns = List<Turn>()
+  var storm = samples.invented(seed, 4, rng.between(1, 10))
+  for _ in storm.census.posts {
+    plans.push(samples.waits(rng.below(3)) + samples.random_round(edit rng, storm))
+  }
+
+  while not storm.census.is_over() {
+    (before, planned, known) = (copy storm.census, copy plans, storm.log.size)
+    storm.play_turn(edit plans)
+    recorded = storm.log[known..].map(event => event.what)
+    turns.push(Turn { before, after: storm.census, planned, remaining: plans, recorded })
+  }
+
+  turns
+}
+
+fn Turn.is_dry(self, path: Footpath) -> Bool {
+  @before.minute < 60 * ((path.floods_in else 99) - 1)
+}
+
+// Households set out before the volunteers take their turns.
+fn Turn.is_home(self, id: HouseholdId) -> Bool { @after.party(id).whereabouts is :home }
+
+fn Turn.village_of(self, id: HouseholdId) -> PlaceId { @before.party(id).household.village }
+
+// How many minutes each place is from `goal`, by dry paths.
+fn Turn.minutes_to(self, goal: PlaceId) -> Map<PlaceId, Int> {
+  var minutes = Map.of_pairs([(goal, 0)])
+  for _ in @before.union.places {
+    for path in @before.union.paths.filter(path => @is_dry(path)) {
+      for (near, far) in [path.ends, (path.ends.1, path.ends.0)] {
+        total = (minutes.get(near) else continue) + path.minutes
+        minutes[far] = min(total, minutes.get(far) else total)
+      }
+    }
+  }
+
+  minutes
+}
+
+fn Turn.deed_at(self, stop: Stop, by: VolunteerId) -> Happening? {
+  match stop {
+    :megaphone(at) => :megaphone(by, at.place)
+    :escort(at) => :offered_escort(by, at.household)
+    :walk(_) | :wait => none
+    :visit(visit) => match (visit.about, @before.party(visit.household).household.relatives) {
+      (:warning, _) => :warned(by, visit.household)
+      (:livestock, _) => :livestock_moved(by, visit.household)
+      (:relatives, some(kin)) if not @is_home(kin) => :told_relatives_left(by, visit.household)
+      (:relatives, _) => :had_no_word(by, visit.household)
+    }
+  }
+}
+
+// Adds what a volunteer who starts at `here` should do, and returns how many stops that uses up.
+fn Turn.follow_round(self, by: VolunteerId, here: PlaceId, edit deeds: List<Happening>) -> Int {
+  for done, stop in @planned[Int(by)] {
+    (goal, house): (PlaceId, HouseholdId?) = match stop {
+      :megaphone(at) | :walk(at) => (at.place, none)
+      :visit(visit) => (@village_of(visit.household), some(visit.household))
+      :escort(at) => (@village_of(at.household), some(at.household))
+      :wait => (here, none)
+    }
+
+    if house is some(id) and (not @is_home(id) or (stop is :escort(_) and @is_escorted(id, by))) {
+      deeds.push(:not_needed(by, id))
+    } else if goal != here {
+      minutes = @minutes_to(goal)
+      if minutes.get(here) is some(whole) {
+        expect minutes_from(@after.post(by), minutes) == whole - 10
+        return done
+      }
+
+      deeds.push(:no_way(by, goal))
+    } else if stop is not :walk(_) {
+      post: Post = if stop is :escort(at) { :escorting(at.household) } else { :at(here) }
+      expect @after.post(by) == post
+      if @deed_at(stop, by) is some(deed) { deeds.push(deed) }
+      return done + 1
+    }
+  }
+
+  expect @after.post(by) == :at(here)
+  @planned[Int(by)].size
+}
+
+// Volunteers take their turns in order, so those after `by` are still where they began.
+fn Turn.is_escorted(self, id: HouseholdId, by: VolunteerId) -> Bool {
+  (@after.posts[..Int(by)] + @before.posts[Int(by) + 1..]).has(:escorting(id))
+}
+
+fn minutes_from(post: Post, minutes: Map<PlaceId, Int>) -> Int? {
+  match post {
+    :at(place) => minutes.get(place)
+    :on_path(leg) => leg.minutes_left + try minutes.get(leg.to)
+    :escorting(_) => none
+  }
+}
+
+test "the record has just what the volunteers planned, and were in place to do" (seed: u32) {
+  for turn in random_turns(seed) {
+    var deeds = List<Happening>()
+    for at, post in turn.before.posts {
+      by = VolunteerId(at)
+      done = match post {
+        :at(here) => turn.follow_round(by, here, edit deeds)
+        :escorting(id) if turn.is_home(id) => {
+          deeds.push(:escort_unused(by, id))
+          turn.follow_round(by, turn.village_of(id), edit deeds)
+        }
+        :escorting(_) | :on_path(_) => 0
+      }
+
+      expect turn.remaining[at] == turn.planned[at][done..]
+    }
+
+    expect turn.recorded.filter(what => what.volunteer() is not none) == deeds
+  }
+}
+
+test "the record has only the floods and shelters that a household really met" (seed: u32) {
+  for turn in random_turns(seed) {
+    Turn { before, after, recorded, .. } = turn
+    for what in recorded {
+      match what {
+        :found_flooded(id, path) => {
+          ends = before.union.path(path).ends
+          expect before.party(id).standing_at() is some(here) and [ends.0, ends.1].has(here)
+          expect not turn.is_dry(before.union.path(path))
+        }
+        :turned_away(id, shelter) => {
+          expect after.party(id).standing_at() == shelter
+          expect after.occupancy(shelter) + after.party(id).household.residents
+            > after.union.place(shelter).capacity
+        }
+        :stranded(id, place) => expect after.party(id).standing_at() == place
+        else => {}
+      }
+    }
+
+    var arrivals = List<Happening>()
+    for at, party in after.parties {
+      if party.whereabouts is :in_shelter(shelter) and party != before.parties[at] {
+        arrivals.push(:sheltered(party.household.id, shelter))
+      }
+    }
+
+    expect recorded.filter(what => what is :sheltered(_, _)) == arrivals
+  }
+}
