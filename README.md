@@ -85,8 +85,10 @@ Proved, for every storm:
   never without a warning or a trusted neighbor's departure. A warning counts only from a megaphone
   within earshot or a visit to that house. A departure counts only if it really happened, and was in
   the same village, phoned in by relatives or told at the door.
-- In their turn, a volunteer warns only where they're standing, and brings word only of relatives
-  who have left.
+- A megaphone, a warning at the door, moved livestock or word of relatives gets into the record only
+  if the volunteer that it names had that stop on their round, and was in that village as the turn
+  began. A household that's called on is at home, and word of its relatives is true. Every event
+  has its own turn's time.
 - A household that needs an escort has one for as long as it's on a path.
 - No resident is lost or added. Each is counted once, at home, on a path or in a shelter, and no
   shelter holds more than its capacity.

@@ -7,7 +7,7 @@ import ./mind { is_persuaded, mind_of }
 // Every household that wants to go, and is standing at a place, takes a path.
 pub fn set_out(edit census: Census, edit log: List<Event>) {
   claim only_persuaded_left(old census.parties, census.parties, old log)
-  claim (old log).is_prefix_of(log)
+  claim adds_only_journeys(old log, log, census.minute)
   claim if is_truthful(old log, old census.parties) { is_truthful(log, census.parties) }
 
   // Decisions rest on earlier turns alone, so the order of the households doesn't matter.
@@ -33,14 +33,14 @@ fn take_path(edit census: Census, edit log: List<Event>, id: HouseholdId) {
       and (at == Int(id) or party == (old census.parties)[at])
   }
 
-  claim (old log).is_prefix_of(log)
+  claim adds_only_journeys(old log, log, census.minute)
   claim if is_truthful(old log, old census.parties) { is_truthful(log, census.parties) }
 
   party = copy census.party(id)
   here = party.standing_at() else panic("only a household that's standing takes a path")
   (minute, is_home) = (census.minute, party.whereabouts is :home)
   loop {
-    invariant census.parties == old census.parties and (old log).is_prefix_of(log)
+    invariant census.parties == old census.parties and adds_only_journeys(old log, log, minute)
 
     known = mind_of(party.household, log)
     shelters = census.union.shelters().filter(shelter => not known.full_shelters.has(shelter))
@@ -63,7 +63,7 @@ fn take_path(edit census: Census, edit log: List<Event>, id: HouseholdId) {
 // Every household that has just reached a shelter is let in or turned away.
 pub fn arrive(edit census: Census, edit log: List<Event>) {
   claim same_at_home(old census.parties, census.parties)
-  claim (old log).is_prefix_of(log)
+  claim adds_only_journeys(old log, log, census.minute)
   claim if is_truthful(old log, old census.parties) { is_truthful(log, census.parties) }
 
   minute = census.minute
@@ -110,5 +110,12 @@ pub spec fn is_truthful(log: [Event], parties: [Party]) -> Bool {
         and party.whereabouts is not :home
         and party.household.village == village
     }
+  }
+}
+
+// The log has only grown, by events of this turn that no volunteer had a part in.
+pub spec fn adds_only_journeys(was: [Event], now: [Event], minute: Int) -> Bool {
+  was.is_prefix_of(now) and every i in was.size..now.size {
+    now[i].minute == minute and now[i].what.volunteer() is none
   }
 }

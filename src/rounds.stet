@@ -5,6 +5,7 @@ import ./events { Event, Happening, VolunteerId }
 import ./household { HouseholdId }
 import ./journeys { is_truthful }
 import ./union { PlaceId }
+import ./witness { is_on, is_possible, was_planned }
 
 pub type Topic = warning | livestock | relatives
 
@@ -60,8 +61,24 @@ fn Stop.place(self, census: Census) -> PlaceId? {
 pub fn take_turns(edit census: Census, edit log: List<Event>, edit plans: [List<Stop>]) {
   claim census.parties == old census.parties and (old log).is_prefix_of(log)
   claim if is_truthful(old log, census.parties) { is_truthful(log, census.parties) }
+  claim every i in (old log).size..log.size {
+    log[i].minute == census.minute and is_possible(log[i].what, old census.posts, census.parties)
+  }
+
+  claim every i in (old log).size..log.size { was_planned(log[i].what, old plans) }
 
   for at in 0..plans.size {
+    invariant every i in (old log).size..log.size { was_planned(log[i].what, old plans) }
+    invariant every other in at..plans.size { plans[other] == (old plans)[other] }
+    invariant census.parties == old census.parties and (old log).is_prefix_of(log)
+    invariant every other in at..plans.size {
+      census.posts.get(other) == (old census.posts).get(other)
+    }
+
+    invariant every i in (old log).size..log.size {
+      log[i].minute == census.minute and is_possible(log[i].what, old census.posts, census.parties)
+    }
+
     minute = census.minute
     for what in take_turn(edit census, VolunteerId(at), edit plans[at]) {
       invariant if is_truthful(old log, census.parties) { is_truthful(log, census.parties) }
@@ -74,7 +91,13 @@ pub fn take_turns(edit census: Census, edit log: List<Event>, edit plans: [List<
 // Stops that can't be made are dropped, and cost no time.
 fn take_turn(edit census: Census, id: VolunteerId, edit round: List<Stop>) -> List<Happening> {
   claim census.parties == old census.parties
-  claim every what in result { is_possible(what, census, id) }
+  claim every what in result {
+    what.volunteer() == id and is_possible(what, old census.posts, census.parties)
+  }
+
+  claim every what in result { is_on(what, old round) }
+  claim census.posts.size == (old census.posts).size
+  claim every at, post in census.posts { at == Int(id) or post == (old census.posts)[at] }
 
   var done = List<Happening>()
   if census.end_unused_escort(id) is some(household) { done.push(:escort_unused(id, household)) }
@@ -82,8 +105,10 @@ fn take_turn(edit census: Census, id: VolunteerId, edit round: List<Stop>) -> Li
 
   while not round.is_empty() {
     invariant census.parties == old census.parties and census.posts.get(Int(id)) == some(:at(here))
+    invariant every stop in round { (old round).has(stop) }
+    invariant every what in done { is_on(what, old round) }
     invariant every what in done {
-      what is :escort_unused(_, _) | :not_needed(_, _) | :no_way(_, _)
+      what.volunteer() == id and is_possible(what, old census.posts, census.parties)
     }
 
     stop = round[0]
@@ -103,26 +128,6 @@ fn take_turn(edit census: Census, id: VolunteerId, edit round: List<Stop>) -> Li
   }
 
   done
-}
-
-// A warning is only given where the volunteer is standing, and word of relatives is always true.
-spec fn is_possible(what: Happening, census: Census, by: VolunteerId) -> Bool {
-  match what {
-    :megaphone(_, village) => census.posts.get(Int(by)) == some(:at(village))
-    :warned(_, id) | :livestock_moved(_, id) => is_at_door(census, by, id)
-    :told_relatives_left(_, id) => is_at_door(census, by, id)
-      and census.parties[Int(id)].household.relatives is some(kin)
-      and census.parties.get(Int(kin)) is some(party)
-      and party.whereabouts is not :home
-    :left(_, _) => false
-    else => true
-  }
-}
-
-spec fn is_at_door(census: Census, by: VolunteerId, id: HouseholdId) -> Bool {
-  census.parties.get(Int(id)) is some(party)
-    and party.whereabouts is :home
-    and census.posts.get(Int(by)) == some(:at(party.household.village))
 }
 
 fn is_wanted(stop: Stop, household: HouseholdId, census: Census) -> Bool {

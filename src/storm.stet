@@ -7,6 +7,7 @@ import ./journeys
 import ./rounds { Stop }
 import ./storm_time { turn_minutes }
 import ./union { PlaceId, Union }
+import ./witness
 
 pub type Storm { pub readonly census: Census, pub readonly log: List<Event> = [] }
   // A household leaves home only if what had reached it before that turn was enough.
@@ -16,6 +17,15 @@ pub type Storm { pub readonly census: Census, pub readonly log: List<Event> = []
 
   // Nobody hears of a departure that didn't happen.
   claim journeys.is_truthful(@log, @census.parties)
+
+  // Nor of a warning or a visit, unless its volunteer was there as the turn began. An event has its
+  // own turn's time, which sets a warning's strength.
+  claim every method {
+    every i in (old @log).size..@log.size {
+      @log[i].minute == old @census.minute
+        and witness.is_possible(@log[i].what, old @census.posts, @census.parties)
+    }
+  }
 
   // What has happened is never rewritten.
   claim every method { (old @log).is_prefix_of(@log) }
@@ -33,6 +43,8 @@ pub fn Storm.add_volunteer(edit self, place: PlaceId) -> VolunteerId {
 // `plans` has a round for each volunteer. The stops that are done with are taken off it.
 pub fn Storm.play_turn(edit self, edit plans: [List<Stop>]) {
   require not @census.is_over(), plans.size == @census.posts.size
+
+  claim every i in (old @log).size..@log.size { witness.was_planned(@log[i].what, old plans) }
 
   journeys.set_out(edit @census, edit @log)
   rounds.take_turns(edit @census, edit @log, edit plans)

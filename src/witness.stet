@@ -1,0 +1,54 @@
+// What it takes for news of a volunteer to be true. Only claims use this.
+import ./census { Party, Post }
+import ./events { Event, Happening, VolunteerId }
+import ./household { HouseholdId }
+import ./rounds { AtPlace, Stop, Visit }
+import ./union { PlaceId }
+
+// The volunteer who's named is standing there, any household that they call on is at home, and
+// word of its relatives is true.
+pub spec fn is_possible(what: Happening, posts: [Post], parties: [Party]) -> Bool {
+  match what {
+    :megaphone(by, village) => is_at(by, village, posts, parties)
+    :warned(by, id) | :livestock_moved(by, id) => is_at_door(by, id, posts, parties)
+    :had_no_word(by, id) | :offered_escort(by, id) | :escort_unused(by, id) =>
+      is_at_door(by, id, posts, parties)
+    :told_relatives_left(by, id) => is_at_door(by, id, posts, parties)
+      and parties[Int(id)].household.relatives is some(kin)
+      and parties.get(Int(kin)) is some(party)
+      and party.whereabouts is not :home
+    else => true
+  }
+}
+
+// An escort is in the village for as long as their household is at home.
+spec fn is_at(by: VolunteerId, place: PlaceId, posts: [Post], parties: [Party]) -> Bool {
+  match posts.get(Int(by)) {
+    some(:at(here)) => here == place
+    some(:escorting(id)) => parties.get(Int(id)) is some(party)
+      and party.whereabouts is :home
+      and party.household.village == place
+    some(:on_path(_)) | none => false
+  }
+}
+
+spec fn is_at_door(by: VolunteerId, id: HouseholdId, posts: [Post], parties: [Party]) -> Bool {
+  parties.get(Int(id)) is some(party)
+    and party.whereabouts is :home
+    and is_at(by, party.household.village, posts, parties)
+}
+
+// Whatever could change a household's mind was a stop on that volunteer's round.
+pub spec fn was_planned(what: Happening, plans: [List<Stop>]) -> Bool {
+  if what.volunteer() is some(by) { plans.get(Int(by)) is some(round) and is_on(what, round) }
+}
+
+pub spec fn is_on(what: Happening, round: [Stop]) -> Bool {
+  match what {
+    :megaphone(_, place) => round.has(:megaphone(AtPlace { place }))
+    :warned(_, household) => round.has(:visit(Visit { household, about: :warning }))
+    :livestock_moved(_, household) => round.has(:visit(Visit { household, about: :livestock }))
+    :told_relatives_left(_, household) => round.has(:visit(Visit { household, about: :relatives }))
+    else => true
+  }
+}
