@@ -3,6 +3,7 @@ import server/private_rows { Private }
 import server/saved_state { Tx }
 import server/store
 import ./access
+import ./changes
 import ./exercise { Exercise }
 
 const max_exercises_per_member = 200
@@ -62,22 +63,34 @@ pub State is saved_state.Stored {
 
     tx.guard_rule("only its trainer creates or deletes an exercise, and keeps it", by_trainer)
 
-    is_fair = exercises.all_changes(before.exercises, (_, was, now) => {
-      (some(earlier), some(later)) = (was, now) else return true
-      reader = private_rows.read_as(earlier.owner)
-      (some(old_one), some(new_one)) = (earlier.read(reader), later.read(reader)) else return false
-      keeps_the_past(old_one, new_one) and is_theirs_to_change(old_one, new_one, tx.user_id, tx.now)
+    starts_unplayed = exercises.all_changes(before.exercises, (_, was, now) => {
+      (none, some(row)) = (was, now) else return true
+      changes.is_unplayed(opened(row))
     })
 
-    tx.guard_rule(
-      "an exercise goes forward an hour at a time, and each plans their own round",
-      is_fair,
-    )
+    tx.guard_rule("a new exercise has no past and no volunteers", starts_unplayed)
+
+    same_setting = all_edits(before, after, changes.keeps_its_setting)
+    tx.guard_rule("an exercise keeps its union, its households and its pace", same_setting)
+
+    same_past = all_edits(before, after, changes.keeps_the_past)
+    tx.guard_rule("an exercise only goes forward, an hour at a time", same_past)
+
+    on_time =
+      all_edits(before, after, (was, now) => changes.keeps_its_pace(was, now, tx.user_id, tx.now))
+    tx.guard_rule("an hour is played by the trainer, or on its own day", on_time)
+
+    same_code = all_edits(before, after, (was, now) => changes.keeps_its_code(was, now, tx.user_id))
+    tx.guard_rule("only the trainer changes the invitation's code", same_code)
+
+    own_seat =
+      all_edits(before, after, (was, now) => changes.keeps_others_seats(was, now, tx.user_id))
+    tx.guard_rule("nobody else takes a volunteer's seat or plans their round", own_seat)
 
     within_limit = exercises.all_changes(before.exercises, (_, _, now) => {
       stored = now else return true
-      exercise = stored.read(private_rows.read_as(stored.owner)) else return false
-      exercise.members()
+      opened(stored)
+        .members()
         .all(member => exercises.count_by(it => it.team, member) <= max_exercises_per_member)
     })
 
@@ -89,30 +102,14 @@ pub State is saved_state.Stored {
   }
 }
 
-fn keeps_the_past(was: Exercise, now: Exercise) -> Bool {
-  minutes_played = now.storm.census.minute - was.storm.census.minute
-  if minutes_played == 0 {
-    return now.storm.log == was.storm.log and now.storm.census.parties == was.storm.census.parties
-  }
-
-  minutes_played == 60 and now.storm.log.first_items(was.storm.log.size) == was.storm.log[..]
+// Returns whether `rule` allows the change to each exercise that's in both states.
+inline fn all_edits(before: State, after: State, rule: fn(Exercise, Exercise) -> Bool) -> Bool {
+  after.exercises.all_changes(before.exercises, (_, was, now) => {
+    (some(earlier), some(later)) = (was, now) else return true
+    rule(opened(earlier), opened(later))
+  })
 }
 
-// Playing an hour shortens everyone's round. Otherwise a seat is changed only by its holder, or
-// emptied by the trainer.
-fn is_theirs_to_change(was: Exercise, now: Exercise, user_id: Str, time: Moment) -> Bool {
-  is_trainer = user_id == was.trainer
-  if now.storm.census.minute != was.storm.census.minute {
-    return if was.next_hour_at is some(due) { due <= time } else { is_trainer }
-  }
-
-  if now.next_hour_at != was.next_hour_at { return false }
-  if now.seats.size < was.seats.size { return false }
-  for at, seat in now.seats {
-    earlier = was.seats.get(at) else none
-    is_own = [earlier, seat].all(each => each is none or each?.member == user_id)
-    if not (seat == earlier or is_own or (seat is none and is_trainer)) { return false }
-  }
-
-  true
+fn opened(stored: Private<Exercise>) -> read Exercise {
+  stored.read(private_rows.read_as(stored.owner)) else panic("a row's owner can read it")
 }

@@ -1,5 +1,9 @@
 // These tests break each rule in `State.rules` on purpose. The routes never do, so nothing else
 // would notice if a rule were weakened or removed.
+import ./exercise { Seat }
+import ./invent { Scenario }
+import ./samples { megaphone }
+import ./storm { Storm }
 
 // Returns whether the rules let `user_id` make this edit, starting from a State in which Ann trains
 // one exercise, with Bo and Cy as its volunteers.
@@ -14,11 +18,12 @@ fn is_allowed(user_id: Str, make_edit: fn(edit State)) -> Bool {
 
 fn add_exercise(edit state: State, trainer: Str, id: Str, volunteers: [Str] = []) {
   var exercise = Exercise("Drill", trainer, "code", 1, 3)
-  for member in volunteers {
-    _ = exercise.enroll(member, member) catch _ { panic("there's a seat") }
-  }
-
+  for member in volunteers { seat(edit exercise, member) }
   state.save(id, exercise)
+}
+
+fn seat(edit exercise: Exercise, member: Str) {
+  _ = exercise.enroll(member, member) catch _ { panic("there's a seat") }
 }
 
 test "only its trainer creates or deletes an exercise, and keeps it" {
@@ -66,13 +71,113 @@ test "a daily hour can't be played early, even by the trainer" {
   expect (tx.broken_rule is none) == is_due
 }
 
+test "a new exercise has no hours played, and nobody enrolled" {
+  expect not is_allowed("ann", state => add_exercise(edit state, "ann", "1", ["bo"]))
+
+  var played = Exercise("Drill", "ann", "code", 1, 3, :workshop), scheduled = copy played
+  expect is_allowed("ann", state => state.save("1", played))
+  played.play_hour(Moment.epoch())
+  scheduled.next_hour_at = Moment.epoch()
+  expect not is_allowed("ann", state => state.save("1", played))
+  expect not is_allowed("ann", state => state.save("1", scheduled))
+}
+
+// Returns whether Ann may swap her storm for one that's made from an edited copy of its scenario.
+fn may_reinvent(make_edit: fn(edit Scenario)) -> Bool {
+  var scenario = invent.scenario(1, 3)
+  make_edit(edit scenario)
+  var storm = Storm(scenario.union, scenario.households)
+  for _ in 0..2 { _ = storm.add_volunteer(scenario.office) }
+  may_change("ann", exercise => exercise.storm = storm)
+}
+
+test "not even the trainer changes the floods, the households or where volunteers stand" {
+  expect may_reinvent(_ => {})
+  expect not may_reinvent(scenario => scenario.union.paths[0].floods_in = 1)
+  expect not may_reinvent(scenario => scenario.union.places[6].capacity += 1)
+  expect not may_reinvent(scenario => scenario.households[0].name = "Someone else")
+  expect not may_reinvent(scenario => scenario.office = 0)
+  expect not may_change("ann", exercise => { _ = exercise.storm.add_volunteer(0) })
+  expect not may_change("ann", exercise => exercise.seed = 2)
+  expect not may_change("ann", exercise => exercise.office = 0)
+}
+
+test "a household can't be changed under cover of playing an hour" {
+  var scenario = invent.scenario(1, 3)
+  scenario.households[0].name = "Someone else"
+  var storm = Storm(scenario.union, scenario.households)
+  for _ in 0..2 { _ = storm.add_volunteer(scenario.office) }
+  expect not may_play_and(exercise => {
+    exercise.storm = storm
+    exercise.next_hour_at = none
+    exercise.play_hour(Moment.epoch())
+  })
+}
+
+test "an hour adds no event to the one before it" {
+  var quiet = Exercise("Drill", "ann", "code", 1, 3, :workshop)
+  seat(edit quiet, "bo")
+  var loud = copy quiet
+  loud.plan(0, [megaphone(4)])
+  quiet.play_hour(Moment.epoch())
+  for _ in 0..2 { loud.play_hour(Moment.epoch()) }
+  expect not changes.keeps_the_past(quiet, loud)
+}
+
+test "nobody changes the pace, and only the trainer changes the code" {
+  user = each("ann", "bo", "")
+  expect not may_change(user, exercise => exercise.pace = :workshop)
+  expect not may_change(user, exercise => exercise.next_hour_at = Moment.epoch())
+  expect may_change(user, exercise => exercise.code = "another") == (user == "ann")
+}
+
+// Returns whether Ann may make this edit as she plays the first hour.
+fn may_play_and(make_edit: fn(edit Exercise)) -> Bool {
+  may_change("ann", exercise => {
+    exercise.play_hour(Moment.epoch())
+    make_edit(edit exercise)
+  })
+}
+
+test "playing a daily hour sets the next for a day later" {
+  (delay, is_fair) = each((23h, false), (24h, true), (48h, false))
+  expect may_play_and(exercise => exercise.next_hour_at = Moment.epoch() + delay) == is_fair
+  expect not may_play_and(exercise => exercise.next_hour_at = none)
+}
+
+test "playing an hour is no way to plan someone's round, or to change the team" {
+  expect not may_play_and(exercise => exercise.plan(0, [:wait]))
+  expect not may_play_and(exercise => exercise.vacate(0))
+  expect not may_play_and(exercise => exercise.seats.swap(0, 1))
+  expect not may_play_and(exercise => seat(edit exercise, "dee"))
+}
+
+test "members enroll only themselves, and never in a seat that someone has left" {
+  user = each("ann", "dee")
+  expect may_change(user, exercise => seat(edit exercise, "dee")) == (user == "dee")
+
+  var vacated = Exercise("Drill", "ann", "code", 1, 3)
+  seat(edit vacated, "bo")
+  vacated.vacate(0)
+  retaken = Exercise { ..vacated, seats: [Seat { member: user, name: user }] }
+  expect not changes.keeps_others_seats(vacated, retaken, user)
+}
+
 test "a member is in at most 200 exercises" {
   expect is_allowed("ann", state => for i in 1..200 { add_exercise(edit state, "ann", "{i}") })
   expect not is_allowed("ann", state => for i in 1..201 { add_exercise(edit state, "ann", "{i}") })
-  expect not is_allowed(
-    "cy",
-    state => for i in 1..201 { add_exercise(edit state, "cy", "{i}", ["ann"]) },
-  )
+}
+
+test "the exercises that a member volunteers in count toward their 200" {
+  (joined, has_room) = each((199, true), (200, false))
+  var before = State {}
+  add_exercise(edit before, "ann", "0")
+  for i in 1..=joined { add_exercise(edit before, "cy", "{i}", ["bo"]) }
+
+  var after = copy before, tx = saved_state.fake_tx("bo", Moment.epoch())
+  change(edit after, exercise => seat(edit exercise, "bo"))
+  saved_state.run_rules(before, after, edit tx)
+  expect (tx.broken_rule is none) == has_room
 }
 
 test "a removed member's exercises and seats go, and nobody else's do" {
