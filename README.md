@@ -95,12 +95,21 @@ Proved, for every storm:
 - No household or volunteer steps onto a flooded path.
 - Playing a turn never rewrites earlier events.
 
+Proved, for every route and job that saves, and checked again at each save:
+- Only its trainer creates or deletes an exercise, or changes its code. It begins with no past and no
+  volunteers, and its trainer, pace, seed, union and households never change.
+- The storm goes forward exactly an hour at a time, keeps its earlier events, and adds only that
+  hour's. Between hours nobody moves, though a new volunteer may arrive at the office.
+- Only the trainer plays an hour that has no set time, and nobody plays one before its time. Each
+  daily hour sets the next for at least a day after it was due, and 12 to 36 hours after it was played.
+- Members enroll only themselves and plan only their own round. Only they or the trainer can empty
+  their seat. Playing an hour only takes stops off the front of each round.
+
 It's also proved that a saved exercise is only handed to its team, to someone with its code, or to
 the job that plays an hour that's due. That each route asks for the right one of those is only tested.
 
-Checked on every call: each remedy in the debrief is put through the household's own decision. Each
-save is refused if it rewrites an hour's events, plays a daily hour early or, between hours, changes
-someone else's round.
+Checked on every call: each remedy in the debrief is put through the household's own decision. A
+save is refused if it puts a member in more than 200 exercises.
 
 Only tested: the weights, and that a persuaded household does leave, against a plain model of whole
 storms; that a household chooses its way only by what it has met itself; that the debrief's remedies

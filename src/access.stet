@@ -26,7 +26,9 @@ pub fn writer_for(tx: Tx) -> Viewer {
 // Every function that calls this claims whom it lets in.
 fn any_exercise(state: State, id: Str) -> Exercise {
   stored = error.found(state.exercises.get(id))
-  stored.read(private_rows.read_as(stored.owner)) else panic("a row's owner can read it")
+  exercise = stored.read(private_rows.read_as(stored.owner)) else panic("a row's owner can read it")
+  if exercise.trainer != stored.owner { panic("an exercise is saved under its trainer") }
+  exercise
 }
 
 // Another team's exercise gets 404, as if it didn't exist.

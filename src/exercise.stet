@@ -98,10 +98,19 @@ pub fn Exercise.play_by_hand(edit self, hour: Int, now: Moment) {
 
 // The stops that didn't fit in the hour stay on each round, for the next.
 pub fn Exercise.play_hour(edit self, now: Moment) {
+  claim @storm.follows(old @storm, 60)
+  claim are_carried_over(old @seats, @seats)
+  claim (@next_hour_at is not none) == (@pace is :daily and not @storm.census.is_over())
+  claim if @next_hour_at is some(next) and (old @next_hour_at else now) <= now {
+    next >= (old @next_hour_at else now) + 24h and now + 12h <= next <= now + 36h
+  }
+
   var plans =
     @seats.map(seat => if seat is some(taken) { copy taken.round[..] } else { List<Stop>() })
   storm.play_hour(edit @storm, edit plans)
   for at, round in plans {
+    invariant are_carried_over(old @seats, @seats)
+
     if edit @seats[at] is some(seat) { seat.round = round }
   }
 
@@ -110,5 +119,16 @@ pub fn Exercise.play_hour(edit self, now: Moment) {
     schedule.next_hour_due(@next_hour_at else now, now)
   } else {
     none
+  }
+}
+
+spec fn are_carried_over(was: [Seat?], now: [Seat?]) -> Bool {
+  was.size == now.size and every at, seat in now {
+    match (was[at], seat) {
+      (some(held), some(taken)) => taken.member == held.member
+        and taken.name == held.name
+        and rounds.is_rest_of(taken.round, held.round)
+      (earlier, later) => earlier is none and later is none
+    }
   }
 }

@@ -39,7 +39,7 @@ fn create(caller: SignedIn<Text>, request: Request, new: NewExercise) -> Respons
     seed = new.seed else u32(Random.below(1 << 32))
     code = team_routes.new_code()
     exercise = Exercise(new.title, tx.user_id, code, seed, new.households_per_village, new.pace)
-    state.save(id, exercise)
+    state.add(id, exercise)
     Created(summary(id, exercise)).respond()
   })
 }

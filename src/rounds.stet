@@ -66,9 +66,11 @@ pub fn take_turns(edit census: Census, edit log: List<Event>, edit plans: [List<
   }
 
   claim every i in (old log).size..log.size { was_planned(log[i].what, old plans) }
+  claim are_rests_of(plans, old plans)
 
   for at in 0..plans.size {
     invariant every i in (old log).size..log.size { was_planned(log[i].what, old plans) }
+    invariant are_rests_of(plans, old plans)
     invariant every other in at..plans.size { plans[other] == (old plans)[other] }
     invariant census.parties == old census.parties and (old log).is_prefix_of(log)
     invariant every other in at..plans.size {
@@ -96,6 +98,7 @@ fn take_turn(edit census: Census, id: VolunteerId, edit round: List<Stop>) -> Li
   }
 
   claim every what in result { is_on(what, old round) }
+  claim is_rest_of(round, old round)
   claim census.posts.size == (old census.posts).size
   claim every at, post in census.posts { at == Int(id) or post == (old census.posts)[at] }
 
@@ -105,6 +108,7 @@ fn take_turn(edit census: Census, id: VolunteerId, edit round: List<Stop>) -> Li
 
   while not round.is_empty() {
     invariant census.parties == old census.parties and census.posts.get(Int(id)) == some(:at(here))
+    invariant is_rest_of(round, old round)
     invariant every stop in round { (old round).has(stop) }
     invariant every what in done { is_on(what, old round) }
     invariant every what in done {
@@ -128,6 +132,15 @@ fn take_turn(edit census: Census, id: VolunteerId, edit round: List<Stop>) -> Li
   }
 
   done
+}
+
+// Stops have only been taken off the front of each round.
+pub spec fn are_rests_of(rests: [List<Stop>], plans: [List<Stop>]) -> Bool {
+  rests.size == plans.size and every at, rest in rests { is_rest_of(rest, plans[at]) }
+}
+
+pub spec fn is_rest_of(rest: [Stop], round: [Stop]) -> Bool {
+  rest.size <= round.size and rest == round[round.size - rest.size..]
 }
 
 fn is_wanted(stop: Stop, household: HouseholdId, census: Census) -> Bool {

@@ -28,6 +28,12 @@ pub State is store.Tables
 
 pub const database = saved_state.Database<State>.new()
 
+// Unlike `save`, this never replaces an exercise.
+pub fn State.add(edit self, id: Str, take exercise: Exercise) {
+  trainer = exercise.trainer
+  @exercises.insert(id, Private(trainer, exercise))
+}
+
 pub fn State.save(edit self, id: Str, take exercise: Exercise) {
   trainer = exercise.trainer
   @exercises.put(id, Private(trainer, exercise))
@@ -39,14 +45,38 @@ pub fn State.remove_member(edit self, edit tx: Tx, _member_id: Str) {
   State { exercises: _ } = self  // A new table won't compile until it's listed here.
   viewer = access.writer_for(tx)
   for id in access.exercise_ids(self, viewer) {
-    var exercise = access.team_exercise(self, viewer, id)
-    if exercise.trainer == viewer.member {
-      @exercises.remove(id)
-    } else {
-      exercise.vacate(exercise.volunteer_for(viewer.member) else panic("they're in the team"))
-      @save(id, exercise)
+    invariant every key: Text {
+      lost_at_most(viewer.member, (old @exercises).row(key), @exercises.row(key))
     }
+
+    @withdraw(viewer, id)
   }
+}
+
+fn State.withdraw(edit self, viewer: access.Viewer, id: Str) {
+  claim @exercises.differs_only_at(old @exercises, id)
+  claim lost_at_most(viewer.member, (old @exercises).row(id), @exercises.row(id))
+
+  var exercise = access.team_exercise(self, viewer, id)
+  if exercise.trainer == viewer.member {
+    @exercises.remove(id)
+  } else {
+    exercise.vacate(exercise.volunteer_for(viewer.member) else panic("they're in the team"))
+    @save(id, exercise)
+  }
+}
+
+// The row is as it was, but for the member's own exercise or seats.
+spec fn lost_at_most(member: Str, was: Private<Exercise>?, now: Private<Exercise>?) -> Bool {
+  old_row = was else return now is none
+  new_row = now else return old_row.owner == member
+  (earlier, later) = (opened(old_row), opened(new_row))
+  new_row.owner == old_row.owner
+    and identical(later, Exercise { ..earlier, seats: later.seats })
+    and later.seats.size == earlier.seats.size
+    and every at, seat in later.seats {
+      seat == earlier.seats[at] or (seat is none and earlier.seats[at]?.member == member)
+    }
 }
 
 pub State is saved_state.Stored {
@@ -61,31 +91,42 @@ pub State is saved_state.Stored {
       (none, none) => true
     })
 
-    tx.guard_rule("only its trainer creates or deletes an exercise, and keeps it", by_trainer)
+    kept_by_trainer =
+      tx.keeps_rule("only its trainer creates or deletes an exercise, and keeps it", by_trainer)
+    proved require kept_by_trainer
 
     starts_unplayed = exercises.all_changes(before.exercises, (_, was, now) => {
       (none, some(row)) = (was, now) else return true
       changes.is_unplayed(opened(row))
     })
 
-    tx.guard_rule("a new exercise has no past and no volunteers", starts_unplayed)
+    kept_starts_unplayed =
+      tx.keeps_rule("a new exercise has no past and no volunteers", starts_unplayed)
+    proved require kept_starts_unplayed
 
     same_setting = all_edits(before, after, changes.keeps_its_setting)
-    tx.guard_rule("an exercise keeps its union, its households and its pace", same_setting)
+    kept_same_setting =
+      tx.keeps_rule("an exercise keeps its union, its households and its pace", same_setting)
+    proved require kept_same_setting
 
     same_past = all_edits(before, after, changes.keeps_the_past)
-    tx.guard_rule("an exercise only goes forward, an hour at a time", same_past)
+    kept_same_past = tx.keeps_rule("an exercise only goes forward, an hour at a time", same_past)
+    proved require kept_same_past
 
     on_time =
       all_edits(before, after, (was, now) => changes.keeps_its_pace(was, now, tx.user_id, tx.now))
-    tx.guard_rule("an hour is played by the trainer, or on its own day", on_time)
+    kept_on_time = tx.keeps_rule("an hour is played by the trainer, or on its own day", on_time)
+    proved require kept_on_time
 
     same_code = all_edits(before, after, (was, now) => changes.keeps_its_code(was, now, tx.user_id))
-    tx.guard_rule("only the trainer changes the invitation's code", same_code)
+    kept_same_code = tx.keeps_rule("only the trainer changes the invitation's code", same_code)
+    proved require kept_same_code
 
     own_seat =
       all_edits(before, after, (was, now) => changes.keeps_others_seats(was, now, tx.user_id))
-    tx.guard_rule("nobody else takes a volunteer's seat or plans their round", own_seat)
+    kept_own_seat =
+      tx.keeps_rule("nobody else takes a volunteer's seat or plans their round", own_seat)
+    proved require kept_own_seat
 
     within_limit = exercises.all_changes(before.exercises, (_, _, now) => {
       stored = now else return true

@@ -45,6 +45,8 @@ pub fn Storm.play_turn(edit self, edit plans: [List<Stop>]) {
   require not @census.is_over(), plans.size == @census.posts.size
 
   claim every i in (old @log).size..@log.size { witness.was_planned(@log[i].what, old plans) }
+  claim rounds.are_rests_of(plans, old plans)
+  claim @follows(old self, turn_minutes)
 
   journeys.set_out(edit @census, edit @log)
   rounds.take_turns(edit @census, edit @log, edit plans)
@@ -54,5 +56,28 @@ pub fn Storm.play_turn(edit self, edit plans: [List<Stop>]) {
 }
 
 pub fn play_hour(edit storm: Storm, edit plans: [List<Stop>]) {
-  for _ in 0..60 / turn_minutes { storm.play_turn(edit plans) }
+  claim rounds.are_rests_of(plans, old plans)
+  claim storm.follows(old storm, 60)
+
+  for turn in 0..60 / turn_minutes {
+    invariant rounds.are_rests_of(plans, old plans)
+    invariant storm.follows(old storm, turn * turn_minutes)
+
+    storm.play_turn(edit plans)
+  }
+}
+
+// It's the same storm, `minutes` later, and all that has been added to its log is from those
+// minutes.
+pub spec fn Storm.follows(self, earlier: Storm, minutes: Int) -> Bool {
+  @census.minute == earlier.census.minute + minutes
+    and @census.union == earlier.census.union
+    and @census.parties.size == earlier.census.parties.size
+    and (every at, party in @census.parties {
+      party.household == earlier.census.parties[at].household
+    })
+    and earlier.log.is_prefix_of(@log)
+    and every i in earlier.log.size..@log.size {
+      earlier.census.minute <= @log[i].minute < @census.minute
+    }
 }
