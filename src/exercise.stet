@@ -5,6 +5,7 @@ import ./rounds { Stop }
 import ./schedule
 import ./storm { Storm }
 import ./union { PlaceId }
+import ./witness
 
 pub type Title = Text where 1 <= it.char_count() <= 120
 
@@ -100,6 +101,17 @@ pub fn Exercise.play_by_hand(edit self, hour: Int, now: Moment) {
 pub fn Exercise.play_hour(edit self, now: Moment) {
   claim @storm.follows(old @storm, 60)
   claim are_carried_over(old @seats, @seats)
+
+  // A volunteer does only what the member in their seat has planned.
+  claim every i in (old @storm.log).size..@storm.log.size {
+    if @storm.log[i].what.volunteer() is some(by) {
+      (old @seats).get(Int(by)) is some(seat) and match seat {
+        some(taken) => witness.is_on(@storm.log[i].what, taken.round)
+        none => witness.is_on(@storm.log[i].what, [])
+      }
+    }
+  }
+
   claim (@next_hour_at is not none) == (@pace is :daily and not @storm.census.is_over())
   claim if @next_hour_at is some(next) and (old @next_hour_at else now) <= now {
     next >= (old @next_hour_at else now) + 24h and now + 12h <= next <= now + 36h
