@@ -105,6 +105,11 @@ Proved, for every route and job that saves, and checked again at each save:
 - Members enroll only themselves and plan only their own round. Only they or the trainer can empty
   their seat. Playing an hour only takes stops off the front of each round.
 
+Proved, of what's hidden: two exercises that differ only in their seed, their code, floods more than
+an hour ahead, or the doubt, trust and relatives of households that nobody has called on, give the same
+board, the same reports and the same entry in the list. They refuse the same rounds and the same new
+volunteers, in the same words.
+
 It's also proved that a saved exercise is only handed to its team, to someone with its code, or to
 the job that plays an hour that's due. That each route asks for the right one of those is only tested.
 
@@ -113,5 +118,5 @@ save is refused if it puts a member in more than 200 exercises.
 
 Only tested: the weights, and that a persuaded household does leave, against a plain model of whole
 storms; that a household chooses its way only by what it has met itself; that the debrief's remedies
-have nothing to spare, and its wording; what the board hides; one hour a day, through crashes and
+have nothing to spare, and its wording; one hour a day, through crashes and
 outages; and that megaphones alone aren't enough to do well.

@@ -1,5 +1,7 @@
 // What a team can see of the storm. It leaves out the seed, the hours at which paths will flood,
 // and the mind of any household that no volunteer has called on.
+part proofs/board
+
 import json { Json }
 import ./census { Headcount, Leg, Party }
 import ./events { VolunteerId, last_hour_with_phones }
@@ -8,6 +10,7 @@ import ./household { HouseholdId, Livestock }
 import ./journeys
 import ./mind { Weighing, mind_of }
 import ./rounds { AtHouse, AtPlace, Stop }
+import ./secrecy
 import ./storm { Storm }
 import ./storm_time { flags_in }
 import ./union { Footpath, Ground, PathId, PlaceId }

@@ -26,10 +26,10 @@ data NewExercise is Json {
   households_per_village: VillageSize = 8,
 }
 
-data Summary is Json { id: Text, title: Text, hour: Int? }
+pub data Summary is Json { id: Text, title: Text, hour: Int? }
 data Summaries is Json { exercises: List<Summary> }
 
-fn summary(id: Str, exercise: Exercise) -> Summary {
+pub fn summary(id: Str, exercise: Exercise) -> Summary {
   Summary { id, title: exercise.title, hour: exercise.hour() }
 }
 

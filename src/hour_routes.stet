@@ -6,9 +6,10 @@ import server/jobs
 import server/saved_state { Tx }
 import server/verbs { Verbs }
 import ./access
-import ./exercise { Round }
+import ./exercise { Exercise, Round }
 import ./refusals
 import ./report { Report }
+import ./rounds { Mistake, Stop }
 import ./state { State, database }
 
 pub fn add_routes(edit router: http.Router<Text>) {
@@ -27,17 +28,22 @@ fn plan(caller: SignedIn<Text>, request: Request, id: Str, hour: Int, new: NewRo
     viewer = access.writer_for(tx)
     var exercise = access.team_exercise(state, viewer, id)
     volunteer = access.own_volunteer(viewer, exercise)
-    exercise.check_hour(hour) catch e { fail refusals.error_for(e) }
-    for at, stop in new.stops {
-      if stop.mistake(exercise.storm.census) is some(mistake) {
-        fail refusals.error_for_stop(at, mistake)
-      }
-    }
-
+    check_round(exercise, hour, new.stops)
     exercise.plan(volunteer, new.stops)
     state.save(id, exercise)
     http.empty(204)
   })
+}
+
+pub fn check_round(exercise: Exercise, hour: Int, stops: [Stop]) {
+  exercise.check_hour(hour) catch e { fail refusals.error_for(e) }
+  refuse_first(stops.map(stop => stop.mistake(exercise.storm.census)))
+}
+
+fn refuse_first(mistakes: [Mistake?]) {
+  for at, found in mistakes {
+    if found is some(mistake) { fail refusals.error_for_stop(at, mistake) }
+  }
 }
 
 fn play(caller: SignedIn<Text>, request: Request, id: Str, hour: Int) -> Response {
@@ -57,13 +63,15 @@ fn play_due(edit state: State, edit tx: Tx, id: Str) {
 
 fn show(caller: SignedIn<Text>, request: Request, id: Str, hour: Int) -> Report {
   database.read(request, state => {
-    exercise = access.team_exercise(state, access.viewer_for(caller), id)
-
-    // A later hour's report would give away its floods.
-    if not 1 <= hour < exercise.storm.census.hour() {
-      fail error.not_found("that hour hasn't been played")
-    }
-
-    report.report(exercise, hour)
+    report_on(access.team_exercise(state, access.viewer_for(caller), id), hour)
   })
+}
+
+pub fn report_on(exercise: Exercise, hour: Int) -> Report {
+  // A later hour's report would give away its floods.
+  if not 1 <= hour < exercise.storm.census.hour() {
+    fail error.not_found("that hour hasn't been played")
+  }
+
+  report.report(exercise, hour)
 }

@@ -14,6 +14,7 @@ import ./access
 import ./accounts
 import ./exercise_routes
 import ./hour_routes
+import ./secrecy
 import ./state { database }
 import ./team_routes
 

@@ -1,10 +1,13 @@
 // What happened in an hour, as the team hears it on the radio.
+part proofs/report
+
 import json { Json }
-import ./events { Happening, VolunteerId }
+import ./events { Event, Happening, VolunteerId }
 import ./exercise { Exercise }
 import ./household { Household, HouseholdId }
+import ./secrecy
 import ./storm_time { hour_of }
-import ./union { Union }
+import ./union { Footpath, Union }
 
 pub data Report is Json { hour: Int, events: List<Line> }
 
@@ -12,21 +15,27 @@ pub data Report is Json { hour: Int, events: List<Line> }
 pub data Line { minute: Int, kind: Text, household: HouseholdId?, text: Text }
 
 pub fn report(exercise: Exercise, hour: Int) -> Report {
-  floods = exercise.storm.census.union.paths
-    .filter(path => path.floods_in == hour)
-    .map(path => Line {
-      minute: 0,
-      kind: "flood",
-      household: none,
-      text: "Water covers {path.name}.",
-    })
+  Report { hour, events: floods(exercise.storm.census.union, hour) + happenings(exercise, hour) }
+}
 
-  happened = exercise.storm.log.filter(event => hour_of(event.minute) == hour).map(event => {
-    (kind, text) = describe(event.what, exercise)
-    Line { minute: event.minute % 60, kind, household: event.what.household(), text }
-  })
+fn floods(union: Union, hour: Int) -> List<Line> {
+  union.paths.flat_map(path => flood_lines(path, hour))
+}
 
-  Report { hour, events: floods + happened }
+fn flood_lines(path: Footpath, hour: Int) -> List<Line> {
+  if path.floods_in != hour { return [] }
+  [Line { minute: 0, kind: "flood", household: none, text: "Water covers {path.name}." }]
+}
+
+fn happenings(exercise: Exercise, hour: Int) -> List<Line> {
+  exercise.storm.log
+    .filter(event => hour_of(event.minute) == hour)
+    .map(event => line(event, exercise))
+}
+
+fn line(event: Event, exercise: Exercise) -> Line {
+  (kind, text) = describe(event.what, exercise)
+  Line { minute: event.minute % 60, kind, household: event.what.household(), text }
 }
 
 // Names repeat from one village to the next.
