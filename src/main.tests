@@ -1,10 +1,16 @@
 // These tests run the real server on a simulated network, disk and clock.
 import json
+import random
 import tasks
 import server/access_test { Customer }
 import server/request_search
 import server/scenarios { Reply, TestClient, anonymous, as_user, day, kill, start, wait }
 import server/two_worlds
+import server/verbs { Verbs }
+import ./exercise { Exercise }
+import ./household { HouseholdId }
+import ./invent
+import ./storm { Storm }
 
 fn with_server(scenario: fn()) { scenarios.run(main, scenario) }
 
@@ -290,6 +296,86 @@ test "nobody else can tell that Ann has an exercise" with scenarios {
       expect bo.post("/login", "name=bo&password=bo+password", :form).status() == 200
     },
     except: ["POST /login", "POST /exercises/:id/volunteers"],
+  )
+}
+
+// No request can change an exercise's secrets and leave the rest, since a seed sets both. So this
+// serves the real routes and two more. One plants an exercise with the secrets that a seed gives,
+// and the other lets its trainer see that the two worlds really differ.
+fn planting_server() -> u8 {
+  serve_with_planting() catch _ { return 1 }
+  0
+}
+
+fn serve_with_planting() {
+  with saved_state.Store = database.open() {
+    http.serve(
+      "127.0.0.1",
+      8090,
+      http.Config {},
+      sign_in,
+      http.coded_errors,
+      add_planting_routes,
+      store: database.upkeep(),
+    )
+  }
+}
+
+fn add_planting_routes(edit router: http.Router<Text>) {
+  add_routes(edit router)
+  router.write("POST /planted/:seed", plant)
+  router.read("GET /exercises/:id/seed", show_seed)
+}
+
+fn show_seed(caller: http.SignedIn<Text>, request: http.Request, id: Str) -> http.Response {
+  seed = database.read(
+    request,
+    state => access.trained_exercise(state, access.viewer_for(caller), id).seed,
+  )
+  http.json(200, json.object().put("seed", seed).finish())
+}
+
+fn plant(caller: http.SignedIn<Text>, request: http.Request, seed: u32) -> http.Response {
+  var scenario = invent.scenario(1, 3), rng = random.new(seed)
+  for edit path in scenario.union.paths { path.floods_in = rng.between(4, 8) }
+  for edit household in scenario.households {
+    household.doubt = rng.between(2, 6)
+    household.trusts = [HouseholdId(rng.below(18))]
+    household.relatives = if seed == 1 { none } else { HouseholdId(rng.below(18)) }
+  }
+
+  database.write(request, caller, (state, tx) => {
+    fresh = Exercise("Drill", tx.user_id, "code", seed, 3, :workshop)
+    id = tx.new_id()
+    state.add(id, Exercise { ..fresh, storm: Storm(scenario.union, scenario.households) })
+    http.json(201, json.object().put("id", id).finish())
+  })
+}
+
+test "no route tells a volunteer the seed, a later flood or an unvisited mind" with scenarios {
+  set_time_limit(5m)
+  two_worlds.run(
+    scene => scenarios.run(planting_server, scene),
+    worlds => {
+      (ann, bo) = (sign_up("ann"), sign_up("bo"))
+      planted = worlds.secretly_either(
+        owner: ann,
+        outsiders: [bo],
+        () => ann.post("/planted/1", ""),
+        () => ann.post("/planted/2", ""),
+      )
+      exercise = "/exercises/{planted.text_at("id")}"
+      expect ann.get("{exercise}/seed").status() == 200
+      expect enroll(ann, exercise, bo).status() == 201
+      expect plan(bo, exercise, 1, `{"do":"megaphone","place":4},{"do":"megaphone","place":0}`)
+          .status()
+        == 204
+      expect play(ann, exercise, 1).int_at("events.size") == 2
+      expect plan(bo, exercise, 2, `{"do":"visit","household":0,"about":"relatives"}`).status()
+        == 204
+      worlds.also_get(List.filled_by(10, hour => "{exercise}/hours/{hour}"))
+    },
+    except: ["POST /login", "POST /planted/:seed"],
   )
 }
 
