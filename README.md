@@ -110,6 +110,12 @@ an hour ahead, or the doubt, trust and relatives of households that nobody has c
 board, the same reports and the same entry in the list. They refuse the same rounds and the same new
 volunteers, in the same words.
 
+Proved, of the debrief: it lists as having stayed just the households that are at home. Each remedy,
+given in the turn before the last chance that's shown, is enough by the table of weights above, on top
+of what the household had really heard by then. It names only trusted neighbors, and asks for an escort
+just when one is needed. There's at least one, unless the household's doubt outweighs a warning at the
+door and all of its trusted neighbors together.
+
 It's also proved that a saved exercise is only handed to its team, to someone with its code, or to
 the job that plays an hour that's due. That each route asks for the right one of those is only tested.
 

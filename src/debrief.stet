@@ -66,9 +66,34 @@ pub data Effort {
 }
 
 pub fn debrief(exercise: Exercise) -> Debrief {
+  // Every household that stayed is explained, and no other is said to have stayed.
+  claim every party in exercise.storm.census.parties {
+    if party.whereabouts is :home {
+      any told in result.stayed { told.explains(party.household, exercise.storm) }
+    }
+  }
+
+  claim every told in result.stayed {
+    any party in exercise.storm.census.parties {
+      party.whereabouts is :home and told.explains(party.household, exercise.storm)
+    }
+  }
+
   storm = exercise.storm
   var reached_shelter = List<Sheltered>(), on_path = List<Caught>(), stayed = List<Stayer>()
-  for party in storm.census.parties {
+  for done, party in storm.census.parties {
+    invariant every earlier in storm.census.parties[..done] {
+      if earlier.whereabouts is :home {
+        any told in stayed { told.explains(earlier.household, storm) }
+      }
+    }
+
+    invariant every told in stayed {
+      any other in storm.census.parties {
+        other.whereabouts is :home and told.explains(other.household, storm)
+      }
+    }
+
     household = party.household
     match party.whereabouts {
       :home => stayed.push(stayer(household, storm))
@@ -123,7 +148,27 @@ fn caught(household: Household, leg: Leg, storm: Storm) -> Caught {
   }
 }
 
+// Each lesson, in the turn before the last chance that's shown, would have been enough on top of
+// what the household had really heard by then. There's a lesson unless nothing could have been.
+pub spec fn Stayer.explains(self, household: Household, storm: Storm) -> Bool {
+  opaque
+  last = (@last_chance.hour - 1) * 60 + @last_chance.minute
+  known = mind_of(household, storm.log.filter(event => event.minute < last))
+  @household.id == household.id
+    and @weighing == known.weigh(household)
+    and (if hindsight.can_be_persuaded(household, last - 10) {
+      not @would_have_left_with.is_empty()
+    })
+    and every lesson in @would_have_left_with {
+      hindsight.is_enough(household, known, lesson.remedies, last - 10)
+        and hindsight.names_only_trusted(household, lesson.remedies)
+        and lesson.needs_escort == (household.escort_for is not none)
+    }
+}
+
 fn stayer(household: Household, storm: Storm) -> Stayer {
+  claim result.explains(household, storm)
+
   last = hindsight.last_chance(storm.census.union, household.village)
   known = known_before(household, storm.log, last)
   weighing = mind_of(household, known).weigh(household)

@@ -1,10 +1,12 @@
 // Works out what would have changed the mind of a household that stayed, by putting imagined news
 // through the same decision that it made in the storm.
+part proofs/hindsight
+
 import json { Json }
 import ./events { Event, Happening }
 import ./household { Household, HouseholdId }
-import ./mind { is_persuaded }
-import ./storm_time { Minute, last_hour, turn_minutes }
+import ./mind { Mind, is_persuaded, mind_of }
+import ./storm_time { Minute, flags_in, hour_of, last_hour, turn_minutes }
 import ./union { PlaceId, Union }
 
 pub data Neighbor { household: HouseholdId }
@@ -30,6 +32,9 @@ pub fn last_chance(union: Union, village: PlaceId) -> Minute {
 
 // What had reached the household when the turn at `minute` began.
 pub fn known_before(household: Household, log: [Event], minute: Minute) -> List<Event> {
+  claim mind_of(household, result) == mind_of(household, log.filter(event => event.minute < minute))
+
+  proof filtering_early_changes_nothing(household, log, minute)
   log.filter(event => event.minute < minute and event.reaches(household))
 }
 
@@ -41,12 +46,25 @@ pub fn smallest_remedies(
   minute: Minute,
 ) -> List<List<Remedy>> {
   claim every remedies in result { would_persuade(household, known, remedies, minute) }
+  claim every remedies in result {
+    is_enough(household, mind_of(household, known), remedies, minute)
+  }
+
+  claim every remedies in result { names_only_trusted(household, remedies) }
+  claim if can_be_persuaded(household, minute) { not result.is_empty() }
 
   var options: List<Remedy> = [:megaphone, :warning_visit, :livestock_moved, :word_of_relatives]
-  for id in household.trusts { options.push(:neighbor_leaving(Neighbor { household: id })) }
+  options += household.trusts.map(id => Remedy.neighbor_leaving(Neighbor { household: id }))
+  prove every at, id in household.trusts {
+    options[4 + at] == :neighbor_leaving(Neighbor { household: id })
+  }
+
+  proof everything_is_enough(household, mind_of(household, known), options, minute)
 
   sets = subsets(options)
-  for size in 0..=options.size {
+  for size in 0..options.size + 1 {
+    invariant if can_be_persuaded(household, minute) { size <= options.size }
+
     enough = sets.filter(set => set.size == size and would_persuade(household, known, set, minute))
     if not enough.is_empty() { return enough }
   }
@@ -55,8 +73,21 @@ pub fn smallest_remedies(
 }
 
 fn subsets(options: [Remedy]) -> List<List<Remedy>> {
+  claim result.size > 0 and result[result.size - 1] == options
+  claim every set in result {
+    every remedy in set { options.has(remedy) }
+  }
+
   var sets: List<List<Remedy>> = [[]]
-  for option in options { sets += sets.map(set => set + [option]) }
+  for done, option in options {
+    invariant sets.size > 0 and sets[sets.size - 1] == options[..done]
+    invariant every set in sets {
+      every remedy in set { options.has(remedy) }
+    }
+
+    sets += sets.map(set => set + [option])
+  }
+
   sets
 }
 
@@ -66,10 +97,11 @@ fn would_persuade(
   remedies: [Remedy],
   minute: Minute,
 ) -> Bool {
-  is_persuaded(
-    household,
-    known + remedies.map(remedy => Event { minute, what: remedy.imagined(household) }),
-  )
+  claim result == is_enough(household, mind_of(household, known), remedies, minute)
+
+  news = known + remedies.map(remedy => Event { minute, what: remedy.imagined(household) })
+  proof remedies_add_up(household, known, remedies, minute, news)
+  is_persuaded(household, news)
 }
 
 // It doesn't matter which volunteer would have come.
@@ -81,4 +113,56 @@ fn Remedy.imagined(self, household: Household) -> Happening {
     :word_of_relatives => :told_relatives_left(0, household.id)
     :neighbor_leaving(neighbor) => :left(neighbor.household, household.village)
   }
+}
+
+// README.md's table of weights, for a household that's in this mind and is given these remedies in
+// the turn at `minute`. It shares no weight with mind.stet, and imagines no events.
+pub spec fn is_enough(household: Household, known: Mind, remedies: [Remedy], minute: Int) -> Bool {
+  livestock = match household.livestock {
+    _ if known.is_livestock_safe or remedies.has(:livestock_moved) => 0
+    :no_animals => 0
+    :goats => 1
+    :cattle => 3
+  }
+
+  relatives = if household.relatives is none or has_word(household, known, remedies) {
+    0
+  } else {
+    2
+  }
+
+  neighbors = household.trusts.count(id => is_seen_to_go(id, known, remedies))
+  warning = max(known.warning, warning_from(household, remedies, minute))
+  warning + 2 * neighbors >= household.doubt + livestock + relatives
+}
+
+pub spec fn names_only_trusted(household: Household, remedies: [Remedy]) -> Bool {
+  every remedy in remedies {
+    if remedy is :neighbor_leaving(neighbor) { household.trusts.has(neighbor.household) }
+  }
+}
+
+spec fn has_word(household: Household, known: Mind, remedies: [Remedy]) -> Bool {
+  sees_them_go = household.relatives is some(kin)
+    and remedies.has(:neighbor_leaving(Neighbor { household: kin }))
+  known.knows_relatives_left or remedies.has(:word_of_relatives) or sees_them_go
+}
+
+spec fn is_seen_to_go(neighbor: HouseholdId, known: Mind, remedies: [Remedy]) -> Bool {
+  known.trusted_gone.has(neighbor)
+    or remedies.has(:neighbor_leaving(Neighbor { household: neighbor }))
+}
+
+spec fn warning_from(household: Household, remedies: [Remedy], minute: Int) -> Int {
+  if remedies.has(:warning_visit) { return flags_at(minute) + 2 }
+  if remedies.has(:megaphone) and not household.is_outlying { flags_at(minute) } else { 0 }
+}
+
+spec fn flags_at(minute: Int) -> Int {
+  if minute < 120 { 1 } else if minute < 300 { 2 } else { 3 }
+}
+
+// A warning at the door, and every trusted neighbor's leaving, would outweigh its doubt.
+pub spec fn can_be_persuaded(household: Household, minute: Int) -> Bool {
+  flags_at(minute) + 2 + 2 * household.trusts.size >= household.doubt
 }

@@ -47,6 +47,29 @@ pub fn mind_of(household: Household, log: [Event]) -> Mind {
     }
   }
 
+  // Nothing that reaches it is missed.
+  claim result.warning >= 0
+  claim every event in log {
+    if event.reaches(household) { warning_in(event) <= result.warning }
+  }
+
+  claim result.is_livestock_safe
+    == any event in log { event.what is :livestock_moved(_, id) and id == household.id }
+  claim every event in log {
+    if (household.relatives is some(kin) and learns_of(household, kin, event))
+        or (event.what is :told_relatives_left(_, id) and id == household.id) {
+      result.knows_relatives_left
+    }
+  }
+
+  claim every neighbor in household.trusts {
+    every event in log {
+      if learns_of(household, neighbor, event) { result.trusted_gone.has(neighbor) }
+    }
+  }
+
+  claim result.trusted_gone.size == household.trusts.count(id => result.trusted_gone.has(id))
+
   known = log.filter(event => event.reaches(household))
   Mind {
     warning: known.map(event => warning_in(event)).max() else 0,
