@@ -1,3 +1,4 @@
+import ./events { Event, Happening }
 import ./rounds { Stop }
 import ./samples { escort, exercise_of, family, frail_family, megaphone, played, visit, waits }
 import ./storm { play_hour }
@@ -79,4 +80,53 @@ test "the debrief accounts for every resident once" (seed: u32) {
     == [told.residents.at_home, told.residents.on_path, told.residents.in_shelter]
   expect told.reached_shelter.all(each => each.left.weighing.shortfall() == 0)
   expect told.stayed.all(each => each.lessons().all(text => not text.is_empty()))
+}
+
+// Plays a turn with an extra volunteer for each part of the lesson, and returns whether the
+// household then sets out. Volunteers can't make others leave, so that news is put in by hand.
+fn Lesson.works(
+  self,
+  household: Household,
+  take storm: Storm,
+  take plans: List<List<Stop>>,
+) -> Bool {
+  var stops = List<Stop>(), news = List<Happening>()
+  for remedy in @remedies {
+    match remedy {
+      :megaphone => stops.push(megaphone(household.village))
+      :warning_visit => stops.push(visit(household.id))
+      :livestock_moved => stops.push(visit(household.id, :livestock))
+      :word_of_relatives if @text.contains("leaving first") =>
+        news.push(:told_relatives_left(0, household.id))
+      :word_of_relatives => stops.push(visit(household.id, :relatives))
+      :neighbor_leaving(neighbor) => news.push(:left(neighbor.household, household.village))
+    }
+  }
+
+  if @needs_escort { stops.push(escort(household.id)) }
+  for stop in stops {
+    _ = storm.add_volunteer(household.village)
+    plans.push([stop])
+  }
+
+  minute = storm.census.minute
+  storm.play_turn(edit plans)
+  var census = copy storm.census, log = storm.log + news.map(what => Event { minute, what })
+  journeys.set_out(edit census, edit log)
+  census.party(household.id).whereabouts is not :home
+}
+
+test "when a storm is replayed with any of the debrief's lessons, that household leaves" (
+  seed: u32,
+) {
+  for told in debrief(exercise_of(samples.random_storm(seed))).stayed {
+    last = (told.last_chance.hour - 1) * 60 + told.last_chance.minute
+    (storm, plans) = samples.random_storm_until(seed, last - 10)
+    household = storm.census.party(told.household.id).household
+    expect not told.would_have_left_with.is_empty()
+    for lesson in told.would_have_left_with { expect lesson.works(household, storm, plans) }
+
+    nothing = Lesson { remedies: [], needs_escort: false, text: "" }
+    expect not nothing.works(household, storm, plans)
+  }
 }

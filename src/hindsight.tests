@@ -28,3 +28,19 @@ test "when the storm is replayed with the remedy, the household leaves" {
   round: List<Stop> = [megaphone(0)] + waits(9) + [visit(0, :livestock)]
   expect played([farm], [round], 8).census.party(0).whereabouts == :in_shelter(2)
 }
+
+// invent.tests checks that everyone trusts a neighbor, and that no village is cut off before
+// hour 4.
+test "even the most stubborn household that can be invented has a remedy" {
+  stubborn = Household {
+    ..family(0, 6),
+    trusts: [1],
+    livestock: :cattle,
+    relatives: some(9),
+    is_outlying: true,
+  }
+
+  follows: Remedy = :neighbor_leaving(Neighbor { household: 1 })
+  expect smallest_remedies(stubborn, [], 160)
+    == [[:warning_visit, :livestock_moved, :word_of_relatives, follows]]
+}

@@ -153,3 +153,15 @@ test "everyone who stayed has a remedy, which the model finds enough and no more
     }
   }
 }
+
+test "a village has a dry way until its last chance, and none after it" (seed: u32) {
+  var census = samples.invented(seed, 3, 0).census
+  while not census.is_over() {
+    for place in census.union.places.filter(place => place.capacity == 0) {
+      last = hindsight.last_chance(census.union, place.id)
+      expect has_dry_way(census, place.id) == (census.minute <= last)
+    }
+
+    census.end_turn()
+  }
+}

@@ -125,9 +125,12 @@ pub fn exercise_of(take storm: Storm) -> Exercise {
 }
 
 // A whole storm, played at random by four volunteers.
-pub fn random_storm(seed: u32) -> Storm {
+pub fn random_storm(seed: u32) -> Storm { random_storm_until(seed, 480).0 }
+
+// The same storm as the turn at `minute` begins, and what's left of its rounds.
+pub fn random_storm_until(seed: u32, minute: Int) -> (Storm, List<List<Stop>>) {
   var storm = invented(seed, 4, 4), rng = random.new(seed), plans = List<List<Stop>>()
   for _ in 0..4 { plans.push(random_round(edit rng, storm)) }
-  while not storm.census.is_over() { play_hour(edit storm, edit plans) }
-  storm
+  while storm.census.minute < minute { storm.play_turn(edit plans) }
+  (storm, plans)
 }
