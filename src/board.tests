@@ -14,3 +14,40 @@ test "the board shows water rising an hour before a path floods" {
   (hours, water) = each((0, Water.dry), (1, Water.rising), (2, Water.flooded))
   expect board("", exercise_of(played([], [], hours))).paths[3].water == water
 }
+
+// The proofs of these rules are about the census. This checks what the team is shown of it.
+test "the board counts everyone where it shows them, and shows each escort" (seed: u32) {
+  for hours in 0..=8 {
+    storm = samples.random_storm_until(seed, hours * 60).0
+    seen = board("", exercise_of(storm))
+    var counted = Headcount { at_home: 0, on_path: 0, in_shelter: 0 }
+    var inside = seen.places.map(_ => 0)
+    expect seen.households.size == storm.census.parties.size
+    for shown in seen.households {
+      party = storm.census.party(shown.id)
+      match shown.position {
+        :at_home => {
+          expect party.whereabouts is :home
+          counted.at_home += shown.residents
+        }
+        :on_path(leg) | :stranded(leg) => {
+          expect party.whereabouts == :on_path(leg)
+          counted.on_path += shown.residents
+          escorting: PostView = :escorting(AtHouse { household: shown.id })
+          expect seen.volunteers.any(each => each.position == escorting)
+            == (shown.escort_for is not none)
+        }
+        :in_shelter(at) => {
+          expect party.whereabouts == :in_shelter(at.place)
+          counted.in_shelter += shown.residents
+          inside[Int(at.place)] += shown.residents
+        }
+      }
+    }
+
+    expect seen.residents == counted
+    for at, place in seen.places {
+      expect inside[at] == (place.sheltered else 0) and inside[at] <= (place.capacity else 0)
+    }
+  }
+}

@@ -181,6 +181,28 @@ test "an hour is played once, and a round that races it is either played or refu
   })
 }
 
+test "volunteers who plan, join and leave at the same time lose none of each other's changes"
+    with scenarios {
+  with_server(() => {
+    (ann, bo, exercise) = small_team()
+    (cy, dee, eli) = (sign_up("cy"), sign_up("dee"), sign_up("eli"))
+    for volunteer in [cy, dee] { expect enroll(ann, exercise, volunteer).status() == 201 }
+    code = invitation(ann, exercise)
+    replies = simulate(only: [], () => tasks.map_index(4, i => match i {
+      0 => plan(bo, exercise, 1, `{"do":"wait"}`)
+      1 => plan(cy, exercise, 1, `{"do":"walk","place":5}`)
+      2 => dee.delete("{exercise}/volunteers/2")
+      else => eli.post("{exercise}/volunteers", code)
+    }))
+
+    expect replies.map(reply => reply.status()) == [204, 204, 204, 201]
+    board = eli.get(exercise)
+    expect board.json_at("volunteers.0.round") == `[{"do":"wait"}]`
+    expect board.json_at("volunteers.1.round") == `[{"do":"walk","place":5}]`
+    expect board.text_at("volunteers.3.name") == "eli" and not board.contains(`"dee"`)
+  })
+}
+
 test "once its trainer begins it, a daily exercise plays one hour each day" with scenarios {
   with_server(() => {
     (ann, bo, exercise) = small_team("daily")

@@ -1,0 +1,20 @@
+import ./samples { escort, exercise_of, frail_family, played, visit }
+
+test "an exercise enrolls 50 volunteers, counting those who have left" {
+  var exercise = Exercise("Drill", "ann", "code", 1, 3)
+  for number in 0..50 {
+    expect exercise.enroll("{number}", "Bo") == VolunteerId(number)
+  }
+
+  exercise.vacate(0)
+  expect exercise.enroll("cy", "Cy") fails :team_full
+}
+
+test "a volunteer who leaves the team on the way still brings their household to shelter" {
+  var exercise = exercise_of(played([frail_family(0, 3)], [[visit(0), escort(0)]], 1))
+  expect exercise.storm.census.party(0).whereabouts is :on_path(_)
+  exercise.vacate(0)
+  exercise.play_hour(Moment.epoch())
+  expect exercise.storm.census.party(0).whereabouts == :in_shelter(2)
+  expect exercise.storm.census.post(0) == :at(2)
+}
