@@ -26,6 +26,8 @@ claim never uses private_rows.read_as except [
   state.State.rules,
 ]
 
+claim never uses private_rows.Private.read_for_index except [state.ExerciseIndexes.add_keys]
+
 fn add_routes(edit router: http.Router<Text>) {
   accounts.add_routes(edit router)
   exercise_routes.add_routes(edit router)
