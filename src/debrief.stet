@@ -81,19 +81,7 @@ pub fn debrief(exercise: Exercise) -> Debrief {
 
   storm = exercise.storm
   var reached_shelter = List<Sheltered>(), on_path = List<Caught>(), stayed = List<Stayer>()
-  for done, party in storm.census.parties {
-    invariant every earlier in storm.census.parties[..done] {
-      if earlier.whereabouts is :home {
-        any told in stayed { told.explains(earlier.household, storm) }
-      }
-    }
-
-    invariant every told in stayed {
-      any other in storm.census.parties {
-        other.whereabouts is :home and told.explains(other.household, storm)
-      }
-    }
-
+  for party in storm.census.parties {
     household = party.household
     match party.whereabouts {
       :home => stayed.push(stayer(household, storm))

@@ -121,8 +121,6 @@ pub fn Exercise.play_hour(edit self, now: Moment) {
     @seats.map(seat => if seat is some(taken) { copy taken.round[..] } else { List<Stop>() })
   storm.play_hour(edit @storm, edit plans)
   for at, round in plans {
-    invariant are_carried_over(old @seats, @seats)
-
     if edit @seats[at] is some(seat) { seat.round = round }
   }
 

@@ -55,14 +55,12 @@ pub fn smallest_remedies(
 
   var options: List<Remedy> = [:megaphone, :warning_visit, :livestock_moved, :word_of_relatives]
   options += household.trusts.map(id => Remedy.neighbor_leaving(Neighbor { household: id }))
-  prove every at, id in household.trusts {
-    options[4 + at] == :neighbor_leaving(Neighbor { household: id })
-  }
 
   proof everything_is_enough(household, mind_of(household, known), options, minute)
 
   sets = subsets(options)
   for size in 0..options.size + 1 {
+    // The search ends at the set of all the options, if not before.
     invariant if can_be_persuaded(household, minute) { size <= options.size }
 
     enough = sets.filter(set => set.size == size and would_persuade(household, known, set, minute))
@@ -79,14 +77,7 @@ fn subsets(options: [Remedy]) -> List<List<Remedy>> {
   }
 
   var sets: List<List<Remedy>> = [[]]
-  for done, option in options {
-    invariant sets.size > 0 and sets[sets.size - 1] == options[..done]
-    invariant every set in sets {
-      every remedy in set { options.has(remedy) }
-    }
-
-    sets += sets.map(set => set + [option])
-  }
+  for option in options { sets += sets.map(set => set + [option]) }
 
   sets
 }

@@ -40,8 +40,6 @@ fn take_path(edit census: Census, edit log: List<Event>, id: HouseholdId) {
   here = party.standing_at() else panic("only a household that's standing takes a path")
   (minute, is_home) = (census.minute, party.whereabouts is :home)
   loop {
-    invariant census.parties == old census.parties and adds_only_journeys(old log, log, minute)
-
     known = mind_of(party.household, log)
     shelters = census.union.shelters().filter(shelter => not known.full_shelters.has(shelter))
     path = census.union.next_path(here, shelters, known.flooded_paths) else {

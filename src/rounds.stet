@@ -69,16 +69,9 @@ pub fn take_turns(edit census: Census, edit log: List<Event>, edit plans: [List<
   claim are_rests_of(plans, old plans)
 
   for at in 0..plans.size {
-    invariant every i in (old log).size..log.size { was_planned(log[i].what, old plans) }
-    invariant are_rests_of(plans, old plans)
-    invariant every other in at..plans.size { plans[other] == (old plans)[other] }
-    invariant census.parties == old census.parties and (old log).is_prefix_of(log)
+    // Those who have yet to take their turn are still where they began.
     invariant every other in at..plans.size {
       census.posts.get(other) == (old census.posts).get(other)
-    }
-
-    invariant every i in (old log).size..log.size {
-      log[i].minute == census.minute and is_possible(log[i].what, old census.posts, census.parties)
     }
 
     minute = census.minute
@@ -107,13 +100,9 @@ fn take_turn(edit census: Census, id: VolunteerId, edit round: List<Stop>) -> Li
   :at(here) = census.post(id) else return done
 
   while not round.is_empty() {
+    // Dropping a stop moves nobody.
     invariant census.parties == old census.parties and census.posts.get(Int(id)) == some(:at(here))
     invariant is_rest_of(round, old round)
-    invariant every stop in round { (old round).has(stop) }
-    invariant every what in done { is_on(what, old round) }
-    invariant every what in done {
-      what.volunteer() == id and is_possible(what, old census.posts, census.parties)
-    }
 
     stop = round[0]
     place = stop.place(census) else here

@@ -63,11 +63,7 @@ pub fn play_hour(edit storm: Storm, edit plans: [List<Stop>]) {
   }
 
   for turn in 0..60 / turn_minutes {
-    invariant rounds.are_rests_of(plans, old plans)
     invariant storm.follows(old storm, turn * turn_minutes)
-    invariant every i in (old storm.log).size..storm.log.size {
-      witness.was_planned(storm.log[i].what, old plans)
-    }
 
     storm.play_turn(edit plans)
   }

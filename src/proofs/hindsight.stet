@@ -44,9 +44,12 @@ proof fn remedies_add_up(
   }
 
   prove flags_in(hour_of(minute)) == flags_at(minute)
+
+  // The warning is now the stronger of the old one and the remedies'.
   prove now.warning >= was.warning
   prove now.warning >= warning_from(household, remedies, minute)
   prove now.warning <= max(was.warning, warning_from(household, remedies, minute))
+
   prove now.is_livestock_safe == (was.is_livestock_safe or remedies.has(:livestock_moved))
   prove now.knows_relatives_left == has_word(household, was, remedies)
   prove every id in household.trusts {

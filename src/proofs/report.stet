@@ -8,13 +8,10 @@ pub proof fn reports_agree(one: Exercise, other: Exercise, hour: Int) {
   claim report(one, hour) == report(other, hour)
 
   floods_agree(one.storm.census.union.paths, other.storm.census.union.paths, hour)
-  prove floods(one.storm.census.union, hour) == floods(other.storm.census.union, hour)
   events = one.storm.log.filter(event => hour_of(event.minute) == hour)
   prove every at, event in events { happenings(one, hour)[at] == happenings(other, hour)[at] } by {
     lines_agree(event, one, other)
   }
-
-  prove happenings(one, hour) == happenings(other, hour)
 }
 
 proof fn floods_agree(one: [Footpath], other: [Footpath], hour: Int) {
