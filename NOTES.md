@@ -8,6 +8,10 @@
   stays together, so they all wait.
 - The weights behind a household's decision are invented, and come from no survey. Someone who
   knows the coast should look at them before they're used to teach.
+- Must the seed be safe from a volunteer who sets out to find it? No reply shows it before the debrief,
+  but the same seed always gives the same union. So a volunteer can try seeds in workshops of their own
+  until the board matches, and then play that one to learn the floods and minds. That's easy if the
+  trainer picked a small number. Stopping it would mean that a seed no longer repeats an exercise.
 - Names and reports are in English. Should they be in Bangla?
 
 ## What must always hold
@@ -18,6 +22,8 @@
 5. What the debrief says would have changed a household's mind really would have.
 6. A daily exercise plays one storm hour a day, and an hour that has been played never changes.
 7. Only my team sees our exercise, and nobody else plans my round.
+8. Before the debrief, no reply shows the seed, a flood more than an hour ahead, or the mind of a
+   household that nobody has called on.
 
 ## Other rules
 - Households decide at the start of a turn, so they act on news one turn after it happens. An event's
@@ -33,8 +39,8 @@
 - A new round takes effect once the path or the escort that's under way is finished. A round with a
   stop that makes no sense is refused whole.
 - Volunteers start at Hatkhola, and can join until landfall. The trainer can be one too.
-- When a volunteer leaves, their round and their name go, but they finish any escort. When the
-  trainer removes one, the invitation's code changes.
+- When a volunteer leaves, their round and their name go, even from the reports of earlier hours, but
+  they finish any escort. When the trainer removes one, the invitation's code changes.
 - Deleting an account deletes the exercises that it trains, and leaves the others.
 - After an outage, a daily exercise plays only the one hour that was due. The next keeps its time of
   day, and is at least 12 hours later.

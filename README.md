@@ -80,6 +80,10 @@ that it's full, or that a path has flooded, only by getting there.
 
 ## What's proved, and what's tested
 
+The proofs are about calls that finish. None rules out a panic, which fails its request and saves nothing.
+
+### The storm
+
 Proved, for every storm:
 - A household leaves home only if the news that had reached it before that turn was enough, and
   never without a warning or a trusted neighbor's departure. A warning counts only from a megaphone
@@ -87,42 +91,62 @@ Proved, for every storm:
   the same village, phoned in by relatives or told at the door.
 - A megaphone, a warning at the door, moved livestock or word of relatives gets into the record only
   if the volunteer that it names had that stop on their round, and was in that village as the turn
-  began. A household that's called on is at home, and word of its relatives is true. Every event
-  has its own turn's time.
+  began. A household that's called on is at home, and word of its relatives is true.
 - A household that needs an escort has one for as long as it's on a path.
 - No resident is lost or added. Each is counted once, at home, on a path or in a shelter, and no
   shelter holds more than its capacity.
 - No household or volunteer steps onto a flooded path.
-- Playing a turn never rewrites earlier events.
+- Playing a turn never rewrites earlier events, and gives each new one that turn's time.
 
-Proved, for every route and job that saves, and checked again at each save:
-- Only its trainer creates or deletes an exercise, or changes its code. It begins with no past and no
-  volunteers, and its trainer, pace, seed, union and households never change.
+A storm in which nothing happened would meet all of those. So these are tested, against plain models
+of whole storms: that a persuaded household does leave; that volunteers make their stops, in order,
+one a turn and by the quickest dry way; that the floods and full shelters in the record were really
+met; and that the board shows everyone where they are. Only examples show that a household chooses its
+way by what it has met itself, and that megaphones alone aren't enough to do well.
+
+### Saved exercises
+
+Proved for every route and job, taking the store's word for how it keeps rows, and checked again at
+each save:
+- Only its trainer creates or deletes an exercise, or changes its code. It begins at hour 1 with no
+  events and no volunteers, and its trainer, pace, seed, union and households never change.
 - The storm goes forward exactly an hour at a time, keeps its earlier events, and adds only that
   hour's. Between hours nobody moves, though a new volunteer may arrive at the office.
-- Only the trainer plays an hour that has no set time, and nobody plays one before its time. Each
-  daily hour sets the next for at least a day after it was due, and 12 to 36 hours after it was played.
+- Only the trainer plays an hour that has no set time, and nobody plays one before its time. Each daily
+  hour but the last sets the next for at least a day after it was due, and 12 to 36 hours after it
+  was played.
 - Members enroll only themselves and plan only their own round. Only they or the trainer can empty
   their seat. Playing an hour only takes stops off the front of each round.
 
-Proved, of what's hidden: two exercises that differ only in their seed, their code, floods more than
-an hour ahead, or the doubt, trust and relatives of households that nobody has called on, give the same
-board, the same reports and the same entry in the list. They refuse the same rounds and the same new
-volunteers, in the same words.
-
-Proved, of the debrief: it lists as having stayed just the households that are at home. Each remedy,
-given in the turn before the last chance that's shown, is enough by the table of weights above, on top
-of what the household had really heard by then. It names only trusted neighbors, and asks for an escort
-just when one is needed. There's at least one, unless the household's doubt outweighs a warning at the
-door and all of its trusted neighbors together.
-
 It's also proved that a saved exercise is only handed to its team, to someone with its code, or to
-the job that plays an hour that's due. That each route asks for the right one of those is only tested.
+the job that plays an hour that's due.
 
-Checked on every call: each remedy in the debrief is put through the household's own decision. A
-save is refused if it puts a member in more than 200 exercises.
+Checked at each save, and not proved: a member is in at most 200 exercises.
 
-Only tested: the weights, and that a persuaded household does leave, against a plain model of whole
-storms; that a household chooses its way only by what it has met itself; that the debrief's remedies
-have nothing to spare, and its wording; one hour a day, through crashes and
-outages; and that megaphones alone aren't enough to do well.
+Only tested: that each route asks for the right kind of caller, and accepts a fair request; that
+removing a volunteer changes the code; the limit of 50 volunteers; and that an hour that's due does
+get played, through crashes and outages.
+
+### What's hidden from the team
+
+Proved: take two exercises with the same events so far, which differ only in their seed, their code,
+floods more than an hour ahead, or the doubt, trust and relatives of households that nobody has called
+on. They give the same board, the same reports and the same entry in the list. They refuse the same
+reports and rounds in the same words, and the same new volunteers, once their code has been accepted.
+
+That proof, in src/secrecy.stet, stops at the functions that make those replies. That no route adds a
+secret on the way out is tested, by comparing all that a volunteer is sent by two such servers.
+Neither covers how long a reply takes, what the team can infer from who leaves, or guessing the seed
+(see NOTES.md).
+
+### The debrief
+
+Proved: it lists as having stayed just the households that are at home. Each remedy, given in the turn
+before the last chance that's shown, is enough by the table of weights above, on top of what the
+household had really heard by then. It names only trusted neighbors, and asks for an escort just when
+one is needed. There's at least one, unless the household's doubt outweighs a warning at the door and
+all of its trusted neighbors together.
+
+Only tested: that no invented household is that stubborn; that the last chance is the right turn; that
+the household really sets out when the storm is replayed with a remedy; that remedies have nothing to
+spare; and the wording, the reasons and the rest of the debrief.
