@@ -13,7 +13,8 @@ pub fn is_unplayed(exercise: Exercise) -> Bool {
 // A played hour's report is made from the union and the households, as well as from the log.
 pub fn keeps_its_setting(was: Exercise, now: Exercise) -> Bool {
   (earlier, later) = (was.storm.census.parties[..], now.storm.census.parties[..])
-  now.pace == was.pace
+  now.trainer == was.trainer
+    and now.pace == was.pace
     and now.seed == was.seed
     and now.office == was.office
     and now.storm.census.union == was.storm.census.union

@@ -87,7 +87,8 @@ pub State is saved_state.Stored {
 
     by_trainer = exercises.all_changes(before.exercises, (_, was, now) => match (was, now) {
       (some(earlier), some(later)) => earlier.owner == later.owner
-      (some(row), none) | (none, some(row)) => row.owner == tx.user_id
+      (some(row), none) => row.owner == tx.user_id
+      (none, some(row)) => row.owner == tx.user_id and opened(row).trainer == tx.user_id
       (none, none) => true
     })
 

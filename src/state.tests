@@ -33,6 +33,13 @@ test "only its trainer creates or deletes an exercise, and keeps it" {
   expect not is_allowed("bo", state => add_exercise(edit state, "bo", "0"))
 }
 
+test "an exercise never names a trainer other than its row's owner" {
+  var exercise = Exercise("Drill", "bo", "code", 1, 3)
+  expect not is_allowed("ann", state => state.exercises.put("1", Private("ann", exercise)))
+  for member in ["bo", "cy"] { seat(edit exercise, member) }
+  expect not is_allowed("ann", state => state.exercises.put("0", Private("ann", exercise)))
+}
+
 fn change(edit state: State, make_edit: fn(edit Exercise)) {
   var exercise = access.invited_exercise(state, "0", "code") catch _ { panic("it was saved") }
   make_edit(edit exercise)
