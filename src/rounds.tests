@@ -37,6 +37,20 @@ test "a household needs only one escort, and no visit once it has left" {
     == [(10, :not_needed(1, 0)), (20, :left(0, 0)), (20, :not_needed(1, 0))]
 }
 
+test "an offer that was turned down doesn't send the next escort away, whoever joined first" {
+  too_early: List<Stop> = [escort(0), visit(0)]
+  in_time: List<Stop> = [:wait, escort(0)]
+  rounds = each([too_early, in_time], [in_time, too_early])
+  expect played([frail_family(0, 3)], rounds, 2).census.party(0).whereabouts == :in_shelter(2)
+}
+
+test "an escort who is on the way keeps coming while the household is at home" {
+  too_early = waits(2) + [escort(0), visit(0)]
+  on_the_way: List<Stop> = [walk(1), escort(0)]
+  rounds = each([too_early, on_the_way], [on_the_way, too_early])
+  expect played([frail_family(0, 3)], rounds, 2).census.party(0).whereabouts == :in_shelter(2)
+}
+
 test "a stop beyond the floods is dropped" {
   storm = played([family(0, 6)], [waits(12) + [megaphone(1), visit(0)]], 3)
   expect timeline(storm) == [(120, :no_way(0, 1)), (120, :warned(0, 0))]
