@@ -5,7 +5,7 @@ import ./events { Event, Happening, VolunteerId }
 import ./household { HouseholdId }
 import ./journeys { is_truthful }
 import ./union { PlaceId }
-import ./witness { is_on, is_possible, was_planned }
+import ./witness { forsakes_nobody, is_on, is_possible, was_planned }
 
 pub type Topic = warning | livestock | relatives
 
@@ -66,6 +66,10 @@ pub fn take_turns(edit census: Census, edit log: List<Event>, edit plans: [List<
   }
 
   claim every i in (old log).size..log.size { was_planned(log[i].what, old plans) }
+  claim every i in (old log).size..log.size {
+    forsakes_nobody(log[i].what, old census.posts, census.posts, census.parties)
+  }
+
   claim are_rests_of(plans, old plans)
 
   for at in 0..plans.size {

@@ -45,6 +45,10 @@ pub fn Storm.play_turn(edit self, edit plans: [List<Stop>]) {
   require not @census.is_over(), plans.size == @census.posts.size
 
   claim every i in (old @log).size..@log.size { witness.was_planned(@log[i].what, old plans) }
+  claim every i in (old @log).size..@log.size {
+    witness.forsakes_nobody(@log[i].what, old @census.posts, @census.posts, @census.parties)
+  }
+
   claim rounds.are_rests_of(plans, old plans)
   claim @follows(old self, turn_minutes)
 

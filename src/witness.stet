@@ -38,6 +38,15 @@ spec fn is_at_door(by: VolunteerId, id: HouseholdId, posts: [Post], parties: [Pa
     and is_at(by, party.household.village, posts, parties)
 }
 
+// A volunteer skips a household that's still at home only from its door, and only if someone else
+// is there to escort it as the turn ends. `was` is where the volunteers began the turn.
+pub spec fn forsakes_nobody(what: Happening, was: [Post], now: [Post], parties: [Party]) -> Bool {
+  :not_needed(by, id) = what else return true
+  if parties.get(Int(id)) is some(party) and party.whereabouts is :home {
+    is_at_door(by, id, was, parties) and now.has(:escorting(id))
+  }
+}
+
 // Whatever could change a household's mind was a stop on that volunteer's round.
 pub spec fn was_planned(what: Happening, plans: [List<Stop>]) -> Bool {
   if what.volunteer() is some(by) { plans.get(Int(by)) is some(round) and is_on(what, round) }
