@@ -36,6 +36,7 @@
 - Volunteers have radios. They avoid flooded paths, see water rising an hour ahead, and skip at no
   cost a stop that they can't reach, or whose household has left.
 - An escort persuades nobody. If the household doesn't set out in the next turn, the escort moves on.
+  Of two who offer in the same turn, the one who joined first stays, and the other skips that stop.
 - A new round takes effect once the path or the escort that's under way is finished. A round with a
   stop that makes no sense is refused whole.
 - Volunteers start at Hatkhola, and can join until landfall. The trainer can be one too.

@@ -93,6 +93,8 @@ Proved, for every storm:
   if the volunteer that it names had that stop on their round, and was in that village as the turn
   began. A household that's called on is at home, and word of its relatives is true.
 - A household that needs an escort has one for as long as it's on a path.
+- A household at home is recorded as skipped only by a volunteer who is at its door, and only if it
+  has an escort as that turn ends.
 - No resident is lost or added. Each is counted once, at home, on a path or in a shelter, and no
   shelter holds more than its capacity.
 - No household or volunteer steps onto a flooded path.

@@ -81,7 +81,8 @@ fn Turn.follow_round(self, by: VolunteerId, here: PlaceId, edit deeds: List<Happ
       :wait => (here, none)
     }
 
-    if house is some(id) and (not @is_home(id) or (stop is :escort(_) and @is_escorted(id, by))) {
+    is_second = stop is :escort(at) and goal == here and has_offer(at.household, deeds)
+    if house is some(id) and (not @is_home(id) or is_second) {
       deeds.push(:not_needed(by, id))
     } else if goal != here {
       minutes = @minutes_to(goal)
@@ -103,9 +104,8 @@ fn Turn.follow_round(self, by: VolunteerId, here: PlaceId, edit deeds: List<Happ
   @planned[Int(by)].size
 }
 
-// Volunteers take their turns in order, so those after `by` are still where they began.
-fn Turn.is_escorted(self, id: HouseholdId, by: VolunteerId) -> Bool {
-  (@after.posts[..Int(by)] + @before.posts[Int(by) + 1..]).has(:escorting(id))
+fn has_offer(id: HouseholdId, deeds: [Happening]) -> Bool {
+  deeds.any(deed => deed is :offered_escort(_, household) and household == id)
 }
 
 fn minutes_from(post: Post, minutes: Map<PlaceId, Int>) -> Int? {

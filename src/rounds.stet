@@ -78,6 +78,11 @@ pub fn take_turns(edit census: Census, edit log: List<Event>, edit plans: [List<
       census.posts.get(other) == (old census.posts).get(other)
     }
 
+    // An offer that was a reason to skip came from someone whose turn is over, so it still stands.
+    invariant every i in (old log).size..log.size {
+      forsakes_nobody(log[i].what, old census.posts, census.posts.first_items(at), census.parties)
+    }
+
     minute = census.minute
     for what in take_turn(edit census, VolunteerId(at), edit plans[at]) {
       invariant if is_truthful(old log, census.parties) { is_truthful(log, census.parties) }
@@ -92,6 +97,10 @@ fn take_turn(edit census: Census, id: VolunteerId, edit round: List<Stop>) -> Li
   claim census.parties == old census.parties
   claim every what in result {
     what.volunteer() == id and is_possible(what, old census.posts, census.parties)
+  }
+
+  claim every what in result {
+    forsakes_nobody(what, old census.posts, census.posts.first_items(Int(id)), census.parties)
   }
 
   claim every what in result { is_on(what, old round) }
@@ -110,7 +119,7 @@ fn take_turn(edit census: Census, id: VolunteerId, edit round: List<Stop>) -> Li
 
     stop = round[0]
     place = stop.place(census) else here
-    if stop.household() is some(household) and not is_wanted(stop, household, census) {
+    if stop.household() is some(household) and not is_wanted(stop, household, id, census) {
       done.push(:not_needed(id, household))
     } else if place != here {
       if start_walking(edit census, id, here, place) { return done }
@@ -136,9 +145,15 @@ pub spec fn is_rest_of(rest: [Stop], round: [Stop]) -> Bool {
   rest.size <= round.size and rest == round[round.size - rest.size..]
 }
 
-fn is_wanted(stop: Stop, household: HouseholdId, census: Census) -> Bool {
-  census.party(household).whereabouts is :home
-    and not (stop is :escort(_) and census.has_escort(household))
+// An offer of an escort may be turned down, so only one that's made in this turn, in the village
+// where this volunteer stands, takes the place of theirs. Those who come after them have yet to
+// take their turn, so any offer of theirs has already been turned down.
+fn is_wanted(stop: Stop, household: HouseholdId, by: VolunteerId, census: Census) -> Bool {
+  party = census.party(household)
+  is_beaten_to_it = stop is :escort(_)
+    and census.post(by) == :at(party.household.village)
+    and census.posts[..Int(by)].has(:escorting(household))
+  party.whereabouts is :home and not is_beaten_to_it
 }
 
 // Returns false if there's no dry way.
