@@ -18,3 +18,13 @@ test "a volunteer who leaves the team on the way still brings their household to
   expect exercise.storm.census.party(0).whereabouts == :in_shelter(2)
   expect exercise.storm.census.post(0) == :at(2)
 }
+
+test "a volunteer who leaves and comes back while escorting isn't in two places at once" {
+  var exercise = exercise_of(played([frail_family(0, 3)], [], 0))
+  bo = exercise.enroll("bo", "Bo")
+  exercise.plan(bo, [visit(0), escort(0)])
+  exercise.play_hour(Moment.epoch())
+  exercise.vacate(bo)
+  _ = exercise.enroll("bo", "Bo")
+  expect exercise.storm.census.posts == [:escorting(0)]
+}

@@ -99,6 +99,20 @@ test "a volunteer can leave, be removed or close their account" with scenarios {
   })
 }
 
+test "one volunteer can't fill the team by leaving and coming back" with scenarios {
+  with_server(() => {
+    (ann, bo, cy) = (sign_up("ann"), sign_up("bo"), sign_up("cy"))
+    exercise = new_exercise(ann)
+    code = invitation(ann, exercise)
+    for _ in 0..50 {
+      id = bo.post("{exercise}/volunteers", code).int_at("id")
+      expect bo.delete("{exercise}/volunteers/{id}").status() == 204
+    }
+
+    expect enroll(ann, exercise, cy).status() == 201
+  })
+}
+
 fn plan(volunteer: TestClient, exercise: Str, hour: Int, stops: Str) -> Reply {
   volunteer.put("{exercise}/hours/{hour}/round", `{"stops":[` + stops + "]}")
 }
