@@ -1,4 +1,4 @@
-import ./samples { escort, exercise_of, frail_family, played, visit }
+import ./samples { escort, exercise_of, frail_family, played, visit, walk }
 
 test "an exercise enrolls 50 volunteers, counting those who have left" {
   var exercise = Exercise("Drill", "ann", "code", 1, 3)
@@ -27,4 +27,36 @@ test "a volunteer who leaves and comes back while escorting isn't in two places 
   exercise.vacate(bo)
   _ = exercise.enroll("bo", "Bo")
   expect exercise.storm.census.posts == [:escorting(0)]
+}
+
+type Person = bo | cy | dee
+type Step = join_or_leave(Person) | walk_to_the_sea(Person) | play
+
+test "however people come and go, each is one volunteer, who moves only as an hour is played" (
+  steps: List<Step>,
+) {
+  var exercise = Exercise("Drill", "ann", "code", 1, 3), joined = List<Person>()
+  for step in steps {
+    if exercise.hour() is none { break }
+    var posts = copy exercise.storm.census.posts
+    match step {
+      :join_or_leave(person) => if exercise.volunteer_for(person.name) is some(id) {
+        exercise.vacate(id)
+      } else {
+        if not joined.has(person) {
+          joined.push(person)
+          posts.push(:at(exercise.office))
+        }
+
+        id = exercise.enroll(person.name, person.name)
+        expect joined.get(Int(id)) == person and exercise.volunteer_for(person.name) == id
+      }
+      :walk_to_the_sea(person) =>
+        exercise.plan(exercise.volunteer_for(person.name) else continue, [walk(0)])
+      :play => exercise.play_hour(Moment.epoch())
+    }
+
+    expect exercise.seats.size == joined.size
+    if step is not :play { expect exercise.storm.census.posts == posts }
+  }
 }
