@@ -119,6 +119,8 @@ each save:
   was played.
 - Members enroll only themselves and plan only their own round. Only they or the trainer can empty
   their seat. Playing an hour only takes stops off the front of each round.
+- A member can come back only to their own seat, and never takes a second. That leaves out seats that
+  were saved before exercises recorded whose each one is.
 
 It's also proved that a saved exercise is only handed to its team, to someone with its code, or to
 the job that plays an hour that's due.

@@ -1,5 +1,6 @@
 // How a saved exercise may change. `State.rules` puts every save through these. They call nothing
 // that the routes use to change an exercise, so that a slip there isn't repeated here.
+import ./events { VolunteerId }
 import ./exercise { Exercise, Seat }
 import ./storm_time { landfall }
 
@@ -7,6 +8,7 @@ pub fn is_unplayed(exercise: Exercise) -> Bool {
   exercise.storm.census.minute == 0
     and exercise.storm.log.is_empty()
     and exercise.seats.is_empty()
+    and exercise.enrolled_as.is_empty()
     and exercise.next_hour_at is none
 }
 
@@ -68,17 +70,26 @@ pub fn keeps_others_seats(was: Exercise, now: Exercise, user_id: Str) -> Bool {
   }
 
   now.seats.size >= was.seats.size and every at, seat in now.seats {
-    if at < was.seats.size {
-      is_theirs_to_change(was.seats[at], seat, user_id, was.trainer)
+    if was.seats.get(at) is some(some(held)) {
+      is_theirs_to_change(held, seat, user_id, was.trainer)
+    } else if seat is some(taken) {
+      // Anyone else who took an empty seat would be named in the reports of its earlier hours.
+      taken.member == user_id and now.enrolled_as.get(user_id) == VolunteerId(at)
     } else {
-      seat is some(taken) and taken.member == user_id
+      at < was.seats.size
     }
   }
 }
 
-fn is_theirs_to_change(was: Seat?, now: Seat?, user_id: Str, trainer: Str) -> Bool {
-  // Whoever took an empty seat would be named in the reports of its earlier hours.
-  held = was else return now is none
+// A new seat goes to someone who has never had one, and is theirs for good.
+pub fn keeps_one_seat_each(was: Exercise, now: Exercise, user_id: Str) -> Bool {
+  if now.seats.size == was.seats.size { return now.enrolled_as == was.enrolled_as }
+  var expected = copy was.enrolled_as
+  expected[user_id] = VolunteerId(was.seats.size)
+  not was.enrolled_as.has(user_id) and now.enrolled_as == expected
+}
+
+fn is_theirs_to_change(held: Seat, now: Seat?, user_id: Str, trainer: Str) -> Bool {
   taken = now else return user_id == held.member or user_id == trainer
   is_same_person(held, taken) and (taken.round == held.round or user_id == held.member)
 }

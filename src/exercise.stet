@@ -30,8 +30,9 @@ pub data Exercise {
   pace: Pace = :daily,
   next_hour_at: Moment? = none,  // When the next hour plays by itself, if it does.
 
-  // One for each of the storm's volunteers. A seat that has been left stays empty.
+  // One for each of the storm's volunteers. A seat that has been left is kept for its holder.
   seats: List<Seat?> = [],
+  enrolled_as: Map<Text, VolunteerId> = Map(),  // By member, including those who have left.
 }
 
 pub fn Exercise.new(
@@ -67,10 +68,18 @@ pub fn Exercise.members(self) -> List<Text> {
 
 pub type Refusal = after_landfall | already_enrolled | team_full | wrong_hour | plays_by_itself
 
+// Someone who comes back is the volunteer that they were, wherever that one stands by now.
 pub fn Exercise.enroll(edit self, member: Str, name: Str) -> VolunteerId {
   if @hour() is none { fail Refusal.after_landfall }
   if @volunteer_for(member) is not none { fail Refusal.already_enrolled }
+  if @enrolled_as.get(member) is some(volunteer) {
+    if @seats[Int(volunteer)] is not none { panic("a seat is kept for whoever left it") }
+    @seats[Int(volunteer)] = Seat { member, name }
+    return volunteer
+  }
+
   if @seats.size >= max_volunteers { fail Refusal.team_full }
+  @enrolled_as[member] = VolunteerId(@seats.size)
   @seats.push(Seat { member, name })
   @storm.add_volunteer(@office)
 }

@@ -8,6 +8,7 @@ test "an exercise enrolls 50 volunteers, counting those who have left" {
 
   exercise.vacate(0)
   expect exercise.enroll("cy", "Cy") fails :team_full
+  expect exercise.enroll("0", "Bo") == 0
 }
 
 test "a volunteer who leaves the team on the way still brings their household to shelter" {

@@ -129,6 +129,11 @@ pub State is saved_state.Stored {
       tx.keeps_rule("nobody else takes a volunteer's seat or plans their round", own_seat)
     proved require kept_own_seat
 
+    one_seat =
+      all_edits(before, after, (was, now) => changes.keeps_one_seat_each(was, now, tx.user_id))
+    kept_one_seat = tx.keeps_rule("a member is only ever one of an exercise's volunteers", one_seat)
+    proved require kept_one_seat
+
     within_limit = exercises.all_changes(before.exercises, (_, _, now) => {
       stored = now else return true
       opened(stored)

@@ -159,7 +159,7 @@ test "playing an hour is no way to plan someone's round, or to change the team" 
   expect not may_play_and(exercise => seat(edit exercise, "dee"))
 }
 
-test "members enroll only themselves, and never in a seat that someone has left" {
+test "members enroll only themselves, and never in a seat that someone else has left" {
   user = each("ann", "dee")
   expect may_change(user, exercise => seat(edit exercise, "dee")) == (user == "dee")
 
@@ -168,6 +168,28 @@ test "members enroll only themselves, and never in a seat that someone has left"
   vacated.vacate(0)
   retaken = Exercise { ..vacated, seats: [Seat { member: user, name: user }] }
   expect not changes.keeps_others_seats(vacated, retaken, user)
+}
+
+test "a member who comes back gets their own seat, and no other" {
+  var before = State {}
+  add_exercise(edit before, "ann", "0", ["bo"])
+  change(edit before, exercise => exercise.vacate(0))
+
+  is_remembered = each(true, false)
+  var after = copy before, tx = saved_state.fake_tx("bo", Moment.epoch())
+  change(edit after, exercise => {
+    if not is_remembered { exercise.enrolled_as.clear() }
+    seat(edit exercise, "bo")
+  })
+
+  saved_state.run_rules(before, after, edit tx)
+  expect (tx.broken_rule is none) == is_remembered
+}
+
+test "nobody changes whose seat is whose" {
+  user = each("ann", "bo", "dee")
+  expect not may_change(user, exercise => exercise.enrolled_as.clear())
+  expect not may_change(user, exercise => exercise.enrolled_as[user] = 1)
 }
 
 test "a member is in at most 200 exercises" {
