@@ -113,6 +113,16 @@ test "one volunteer can't fill the team by leaving and coming back" with scenari
   })
 }
 
+test "a volunteer can't dodge being removed by leaving first" with scenarios {
+  with_server(() => {
+    (ann, bo, exercise) = small_team()
+    code = invitation(ann, exercise)
+    expect bo.delete("{exercise}/volunteers/0").status() == 204
+    _ = ann.delete("{exercise}/volunteers/0")
+    expect bo.post("{exercise}/volunteers", code).status() == 404
+  })
+}
+
 fn plan(volunteer: TestClient, exercise: Str, hour: Int, stops: Str) -> Reply {
   volunteer.put("{exercise}/hours/{hour}/round", `{"stops":[` + stops + "]}")
 }
