@@ -123,6 +123,42 @@ test "a volunteer can't dodge being removed by leaving first" with scenarios {
   })
 }
 
+type Move = leave | come_back | be_removed | make_a_new_account
+
+test "whatever a volunteer has done, removing them shuts them out until they're invited again"
+    with scenarios {
+  moves = [each(Move.all), each(Move.all)]
+  with_server(() => {
+    (ann, first, exercise) = small_team()
+    var bo = first, seat = 0, codes: List<Text> = [invitation(ann, exercise)]
+    for move in moves {
+      match move {
+        :leave => _ = bo.delete("{exercise}/volunteers/{seat}")
+        :be_removed => _ = ann.delete("{exercise}/volunteers/{seat}")
+        :come_back => {
+          joined = enroll(ann, exercise, bo)
+          if joined.status() == 201 { seat = joined.int_at("id") }
+        }
+        :make_a_new_account => {
+          expect bo.delete("/me").status() == 204
+          wait(1m)
+          bo = sign_up("bo{codes.size}")
+        }
+      }
+
+      codes.push(invitation(ann, exercise))
+    }
+
+    expect ann.delete("{exercise}/volunteers/{seat}").status() == 204
+    for code in codes {
+      expect bo.post("{exercise}/volunteers", code).status() == 404
+    }
+
+    expect bo.get(exercise).status() == 404
+    expect enroll(ann, exercise, bo).status() == 201
+  })
+}
+
 fn plan(volunteer: TestClient, exercise: Str, hour: Int, stops: Str) -> Reply {
   volunteer.put("{exercise}/hours/{hour}/round", `{"stops":[` + stops + "]}")
 }
