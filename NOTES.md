@@ -43,7 +43,8 @@
 - When a volunteer leaves, their round and their name go, even from the reports of earlier hours, but
   they finish any escort. If they come back, they're the same volunteer, wherever that one stands,
   and are named again. For that, an exercise keeps the id of each account that has joined it.
-- When the trainer removes one, the invitation's code changes.
+- When the trainer removes a volunteer, the invitation's code changes. That works on one who has
+  already left, too, and is how to stop them from coming back.
 - Deleting an account deletes the exercises that it trains, and leaves the others.
 - After an outage, a daily exercise plays only the one hour that was due. The next keeps its time of
   day, and is at least 12 hours later.

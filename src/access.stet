@@ -82,9 +82,9 @@ pub fn own_volunteer(viewer: Viewer, exercise: Exercise) -> VolunteerId {
     else fail error.forbidden("only a volunteer has a round", code: "not_volunteer")
 }
 
-// A volunteer may leave, and the trainer may remove anyone.
-pub fn permit_removal(viewer: Viewer, exercise: Exercise, seat: Seat) {
-  if viewer.member != exercise.trainer and viewer.member != seat.member { fail only_trainer() }
+// A volunteer may leave, and the trainer may remove anyone, even if they've already left.
+pub fn permit_removal(viewer: Viewer, exercise: Exercise, seat: Seat?) {
+  if viewer.member != exercise.trainer and seat?.member != viewer.member { fail only_trainer() }
 }
 
 fn only_trainer() -> error.Error {

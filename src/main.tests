@@ -88,7 +88,8 @@ test "a volunteer can leave, be removed or close their account" with scenarios {
     expect bo.delete("{exercise}/volunteers/1").status() == 403
     expect bo.delete("{exercise}/volunteers/0").status() == 204
     expect ann.delete("{exercise}/volunteers/1").status() == 204
-    expect ann.delete("{exercise}/volunteers/1").status() == 404
+    expect ann.delete("{exercise}/volunteers/3").status() == 404
+    expect dee.delete("{exercise}/volunteers/1").status() == 403
     expect bo.get(exercise).status() == 404 and cy.get(exercise).status() == 404
     expect cy.post("{exercise}/volunteers", old_code).status() == 404
 

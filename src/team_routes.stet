@@ -40,12 +40,12 @@ fn remove(caller: SignedIn<Text>, request: Request, id: Str, volunteer: Int) -> 
   database.write(request, caller, (state, tx) => {
     viewer = access.writer_for(tx)
     var exercise = access.team_exercise(state, viewer, id)
-    seat = error.found(error.found(exercise.seats.get(volunteer)))
+    seat = error.found(exercise.seats.get(volunteer))
     access.permit_removal(viewer, exercise, seat)
     exercise.vacate(VolunteerId(volunteer))
 
     // Someone who has been removed can't come back with the code that they know.
-    if seat.member != viewer.member { exercise.code = new_code() }
+    if seat?.member != viewer.member { exercise.code = new_code() }
     state.save(id, exercise)
     http.empty(204)
   })
