@@ -23,19 +23,24 @@ pub type Census {
   pub readonly parties: List<Party>,
   pub readonly posts: List<Post> = [],
 }
-  // Everyone in a shelter is in a real one, which has room for them.
+  // Everyone in a shelter is in a real one, which has room for them. This doesn't use `occupancy`,
+  // since a slip there would then overfill a shelter and still be proved.
   claim every party in @parties {
     if party.whereabouts is :in_shelter(shelter) { 0 <= Int(shelter) < @union.places.size }
   }
   // allow(slow-guard): a union has only a few places.
   claim every at, place in @union.places {
-    @parties.sum(party => party.residents_in(PlaceId(at))) <= place.capacity
+    @parties.sum(party => if party.whereabouts == :in_shelter(PlaceId(at)) {
+      party.household.residents
+    } else {
+      0
+    }) <= place.capacity
   }
 
   // Someone who needs an escort has one for as long as they're on a path.
   // allow(slow-guard): a team has only a few volunteers.
   claim every at, party in @parties {
-    if party.household.needs_escort() and party.whereabouts is :on_path(_) {
+    if party.household.escort_for is not none and party.whereabouts is :on_path(_) {
       @posts.has(:escorting(HouseholdId(at)))
     }
   }
