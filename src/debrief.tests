@@ -1,7 +1,7 @@
 import ./events { Event, Happening }
 import ./rounds { Stop }
 import ./samples { escort, exercise_of, family, frail_family, megaphone, played, visit, waits }
-import ./storm { play_hour }
+import ./storm_hour { play_hour }
 
 fn debrief_of(households: [Household], round: List<Stop>) -> Debrief {
   debrief(exercise_of(played(households, [round], 8)))

@@ -4,6 +4,7 @@ import ./invent { Scenario, VillageSize }
 import ./rounds { Stop }
 import ./schedule
 import ./storm { Storm }
+import ./storm_hour
 import ./union { PlaceId }
 import ./witness
 
@@ -128,7 +129,7 @@ pub fn Exercise.play_hour(edit self, now: Moment) {
 
   var plans =
     @seats.map(seat => if seat is some(taken) { copy taken.round[..] } else { List<Stop>() })
-  storm.play_hour(edit @storm, edit plans)
+  storm_hour.play_hour(edit @storm, edit plans)
   for at, round in plans {
     if edit @seats[at] is some(seat) { seat.round = round }
   }

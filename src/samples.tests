@@ -4,7 +4,8 @@ import ./exercise { Exercise, Seat }
 import ./household { Doubt, Household, HouseholdId }
 import ./invent
 import ./rounds { AtHouse, AtPlace, Stop, Topic, Visit }
-import ./storm { Storm, play_hour }
+import ./storm { Storm }
+import ./storm_hour { play_hour }
 import ./union { Footpath, Place, PlaceId, Union }
 
 //   Shore (0) --20 min-- Market (1) --10 min-- School (2), which holds 4

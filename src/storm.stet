@@ -59,20 +59,6 @@ pub fn Storm.play_turn(edit self, edit plans: [List<Stop>]) {
   @census.end_turn()
 }
 
-pub fn play_hour(edit storm: Storm, edit plans: [List<Stop>]) {
-  claim rounds.are_rests_of(plans, old plans)
-  claim storm.follows(old storm, 60)
-  claim every i in (old storm.log).size..storm.log.size {
-    witness.was_planned(storm.log[i].what, old plans)
-  }
-
-  for turn in 0..60 / turn_minutes {
-    invariant storm.follows(old storm, turn * turn_minutes)
-
-    storm.play_turn(edit plans)
-  }
-}
-
 // It's the same storm, `minutes` later, and all that has been added to its log is from those
 // minutes.
 pub spec fn Storm.follows(self, earlier: Storm, minutes: Int) -> Bool {
