@@ -1,7 +1,7 @@
 // Checks the storm's record against what people did. model.tests believes the record, so these
 // tests work it out afresh, from the rounds and from where everyone stood before and after a turn.
 import random
-import ./census { Census, Post }
+import ./census { Census, Leg, Party, Post }
 import ./events { Happening, VolunteerId }
 import ./household { HouseholdId }
 import ./rounds { Stop }
@@ -42,11 +42,11 @@ fn Turn.is_home(self, id: HouseholdId) -> Bool { @after.party(id).whereabouts is
 
 fn Turn.village_of(self, id: HouseholdId) -> PlaceId { @before.party(id).household.village }
 
-// How many minutes each place is from `goal`, by dry paths.
-fn Turn.minutes_to(self, goal: PlaceId) -> Map<PlaceId, Int> {
-  var minutes = Map.of_pairs([(goal, 0)])
-  for _ in @before.union.places {
-    for path in @before.union.paths.filter(path => @is_dry(path)) {
+// How many minutes each place is from the nearest of `goals`, by these paths.
+fn minutes_to(goals: [PlaceId], paths: [Footpath]) -> Map<PlaceId, Int> {
+  var minutes = Map.of(goals, goal => (goal, 0))
+  for _ in paths {
+    for path in paths {
       for (near, far) in [path.ends, (path.ends.1, path.ends.0)] {
         total = (minutes.get(near) else continue) + path.minutes
         minutes[far] = min(total, minutes.get(far) else total)
@@ -85,7 +85,7 @@ fn Turn.follow_round(self, by: VolunteerId, here: PlaceId, edit deeds: List<Happ
     if house is some(id) and (not @is_home(id) or is_second) {
       deeds.push(:not_needed(by, id))
     } else if goal != here {
-      minutes = @minutes_to(goal)
+      minutes = minutes_to([goal], @before.union.paths.filter(path => @is_dry(path)))
       if minutes.get(here) is some(whole) {
         expect minutes_from(@after.post(by), minutes) == whole - 10
         return done
@@ -165,5 +165,62 @@ test "the record has only the floods and shelters that a household really met" (
     }
 
     expect recorded.filter(what => what is :sheltered(_, _)) == arrivals
+  }
+}
+
+// The paths that a household hasn't found flooded, and the shelters that haven't turned it away.
+data Hopes { paths: List<Footpath>, shelters: List<PlaceId> }
+
+// The paths that begin a quickest way to shelter, as far as the household knows.
+fn Hopes.best_paths(self, here: PlaceId) -> List<Footpath> {
+  minutes = minutes_to(@shelters, @paths)
+  whole = minutes.get(here) else return []
+  @paths.filter(path => {
+    there = if path.ends.0 == here { path.ends.1 } else { path.ends.0 }
+    path.touches(here) and minutes.get(there) == whole - path.minutes
+  })
+}
+
+// Returns the place that a household is making for or has reached, and the minutes that are left.
+fn progress_of(party: Party) -> (PlaceId, Int) {
+  match party.whereabouts {
+    :home => (party.household.village, 0)
+    :on_path(leg) => (leg.to, leg.minutes_left)
+    :in_shelter(shelter) => (shelter, 0)
+  }
+}
+
+fn Turn.follow_household(self, id: HouseholdId, edit hopes: Hopes) {
+  party = @before.party(id)
+  (here, was_left) = progress_of(party)
+  (there, left) = progress_of(@after.party(id))
+  for what in @recorded {
+    if what is :found_flooded(who, flooded) and who == id {
+      expect hopes.best_paths(here).any(path => path.id == flooded)
+      hopes.paths.retain(path => path.id != flooded)
+    }
+  }
+
+  if was_left > 0 {
+    expect (there, left) == (here, was_left - 10)
+  } else if there != here {
+    slowness = if party.household.escort_for is none { 1 } else { 2 }
+    expect hopes.best_paths(here)
+      .any(path => { path.touches(there) and left == path.minutes * slowness - 10 })
+  } else if party.whereabouts is :on_path(_) {
+    expect hopes.best_paths(here).is_empty()
+  }
+
+  if @recorded.has(:turned_away(id, there)) { hopes.shelters.retain(shelter => shelter != there) }
+}
+
+test "a household keeps walking, at its own pace, by the quickest way that it knows of" (
+  seed: u32,
+) {
+  turns = random_turns(seed)
+  Census { union, parties, .. } = turns[0].before
+  for party in parties {
+    var hopes = Hopes { paths: union.paths, shelters: union.shelters() }
+    for turn in turns { turn.follow_household(party.household.id, edit hopes) }
   }
 }
