@@ -10,8 +10,15 @@
   knows the coast should look at them before they're used to teach.
 - Must the seed be safe from a volunteer who sets out to find it? No reply shows it before the debrief,
   but the same seed always gives the same union. So a volunteer can try seeds in workshops of their own
-  until the board matches, and then play that one to learn the floods and minds. That's easy if the
-  trainer picked a small number. Stopping it would mean that a seed no longer repeats an exercise.
+  until the board matches, and then play that one to learn the floods and minds. That takes under
+  two seconds for a seed such as 1971. Mixing the trainer's account into the seed would stop it, but a
+  seed would then repeat an exercise only for the same trainer.
+- Should the debrief's remedies have got the household to shelter, and not just changed its mind? They
+  come at its last chance to set out. Replayed in random storms, about one in five left it stranded or
+  still walking at landfall. The alternative is to judge it at the last turn from which it could arrive.
+- May anyone sign up? Anyone who can reach the server can, and one account's 200 exercises can take
+  5 MB of memory, so many accounts could fill it. Someone with a code and 50 accounts could also use up
+  that exercise's seats for good. The alternative is accounts by invitation.
 - Names and reports are in English. Should they be in Bangla?
 
 ## What must always hold
@@ -21,7 +28,7 @@
 4. Nobody steps onto a path that has flooded.
 5. What the debrief says would have changed a household's mind really would have.
 6. A daily exercise plays one storm hour a day, and an hour that has been played never changes.
-7. Only my team sees our exercise, and nobody else plans my round.
+7. Only my team sees our exercise, I'm only ever one of its volunteers, and nobody else plans my round.
 8. Before the debrief, no reply shows the seed, a flood more than an hour ahead, or the mind of a
    household that nobody has called on.
 
@@ -50,7 +57,8 @@
   day, and is at least 12 hours later.
 - The debrief judges a household that stayed at its last chance, which is the last turn in which its
   village had a dry way to any shelter. A remedy would have changed its mind by then, but might not
-  have left it time to arrive, or room when it did.
+  have left it time to arrive, or room when it did. `never_warned` also covers a household whose first
+  warning came after that, and wasn't enough.
 - The same seed and size always give the same union. Only the debrief shows the seed.
-- An exercise enrolls at most 50 volunteers, counting those who have left. A member is in at most 200
-  exercises.
+- An exercise enrolls at most 50 volunteers, counting once each who has left. A member is in at most
+  200 exercises.

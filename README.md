@@ -41,7 +41,7 @@ lists the names that it answers to. This plays a workshop, which doesn't wait a 
 | `DELETE /exercises/:id` | the trainer | Deletes it |
 | `GET /exercises/:id/invitation` | the trainer | The `code` to give to volunteers |
 | `POST /exercises/:id/volunteers` | a member who has the `code` | Joins the team |
-| `DELETE /exercises/:id/volunteers/:volunteer` | that volunteer, or the trainer | Leaves the team, or removes them |
+| `DELETE /exercises/:id/volunteers/:volunteer` | that volunteer, or the trainer | Leaves the team, or removes them and changes the `code` |
 | `PUT /exercises/:id/hours/:hour/round` | a volunteer | Replaces their round with up to 30 `stops` |
 | `POST /exercises/:id/hours/:hour/play` | the trainer | Plays the hour. In a daily exercise that's only hour 1, and the rest follow every 24 hours |
 | `GET /exercises/:id/hours/:hour` | the team | What happened in an hour that has been played |
@@ -103,8 +103,9 @@ Proved, for every storm:
 A storm in which nothing happened would meet all of those. So these are tested, against plain models
 of whole storms: that a persuaded household does leave; that volunteers make their stops, in order,
 one a turn and by the quickest dry way; that the floods and full shelters in the record were really
-met; and that the board shows everyone where they are. Only examples show that a household chooses its
-way by what it has met itself, and that megaphones alone aren't enough to do well.
+met; that a household keeps walking, at its own pace, and chooses its way by what it has met itself;
+and that the board shows everyone where they are. Only examples show that megaphones alone aren't
+enough to do well.
 
 ### Saved exercises
 
@@ -128,8 +129,8 @@ the job that plays an hour that's due.
 Checked at each save, and not proved: a member is in at most 200 exercises.
 
 Only tested: that each route asks for the right kind of caller, and accepts a fair request; that
-removing a volunteer changes the code; the limit of 50 volunteers; and that an hour that's due does
-get played, through crashes and outages.
+removing a volunteer changes the code; that someone who comes back is let in; the limit of 50
+volunteers; and that an hour that's due does get played, through crashes and outages.
 
 ### What's hidden from the team
 
