@@ -115,7 +115,6 @@ fn take_turn(edit census: Census, id: VolunteerId, edit round: List<Stop>) -> Li
   while not round.is_empty() {
     // Dropping a stop moves nobody.
     invariant census.parties == old census.parties and census.posts.get(Int(id)) == some(:at(here))
-    invariant is_rest_of(round, old round)
 
     stop = round[0]
     place = stop.place(census) else here

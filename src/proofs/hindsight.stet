@@ -48,6 +48,8 @@ proof fn remedies_add_up(
   // The warning is now the stronger of the old one and the remedies'.
   prove now.warning >= was.warning
   prove now.warning >= warning_from(household, remedies, minute)
+
+  // And it's no stronger than that.
   prove now.warning <= max(was.warning, warning_from(household, remedies, minute))
 
   prove now.is_livestock_safe == (was.is_livestock_safe or remedies.has(:livestock_moved))
