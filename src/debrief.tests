@@ -1,6 +1,8 @@
 import ./events { Event, Happening }
 import ./rounds { Stop }
-import ./samples { escort, exercise_of, family, frail_family, megaphone, played, visit, waits }
+import ./samples {
+  escort, exercise_of, family, frail_family, megaphone, played, visit, waits, walk, workshop,
+}
 import ./storm_hour { play_hour }
 
 fn debrief_of(households: [Household], round: List<Stop>) -> Debrief {
@@ -56,6 +58,49 @@ test "the debrief says whether the relatives that a household waited for had lef
   _ = storm.add_volunteer(0)
   for _ in 0..8 { play_hour(edit storm, edit plans) }
   expect debrief(exercise_of(storm)).stayed[0].lessons() == [lesson]
+}
+
+fn Debrief.about(self, id: HouseholdId) -> Stayer {
+  @stayed.first_where(each => each.household.id == id) else panic("that household stayed")
+}
+
+fn at(hour: Int, minute: Int) -> Time { Time { hour, minute } }
+
+fn visits(first: Int, last: Int) -> List<Stop> {
+  List.filled_by(last - first + 1, i => visit(HouseholdId(first + i)))
+}
+
+test "a last chance leaves time to get past the floods, and its lesson gets the family to shelter" {
+  told = debrief(workshop(4, []))
+  stayers = [told.about(1), told.about(2), told.about(3), told.about(12)]
+  expect stayers.map(each => each.last_chance) == [at(5, 10), at(4, 50), at(4, 50), at(8, 50)]
+  expect stayers.all(each => each.reason is :never_warned)
+  expect told.about(1).lessons().has("a megaphone warning at 2 flags")
+
+  replayed = workshop(4, [(1, [walk(0)]), (5, [megaphone(0)])]).storm
+  expect replayed.log.has(Event { minute: 250, what: :left(1, 0) })  // That's 5:10.
+  expect replayed.log.has(Event { minute: 310, what: :sheltered(1, 7) })
+}
+
+test "a last chance leaves time to arrive by landfall, even at an escort's pace" {
+  told = debrief(workshop(3, []))
+  expect told.about(13).last_chance == at(8, 50)
+  expect told.about(14).last_chance == at(8, 40)
+}
+
+test "a last chance leaves time to be turned away from a full shelter" {
+  told = debrief(workshop(10, [(1, [walk(0)]), (3, visits(0, 8))])).about(7)
+  expect told.last_chance == at(6, 30)
+  expect told.reason == :not_persuaded
+}
+
+test "those who really came in the same turn get the room, and a lesson has its own turn's flags" {
+  exercise = workshop(5, [(1, [walk(0)]), (3, visits(0, 5) + [walk(2)]), (6, visits(6, 8))])
+  told = debrief(exercise).about(6)
+  expect told.last_chance == at(6, 0)
+  expect told.reason == :persuaded_too_late
+  expect told.lessons()
+    == ["a warning at the door at 2 flags, and an escort for an elderly grandmother"]
 }
 
 test "the debrief counts what each volunteer did" {

@@ -125,6 +125,22 @@ pub fn exercise_of(take storm: Storm) -> Exercise {
   Exercise { title: "Drill", trainer: "ann", code: "code", seed: 0, office: 0, storm, seats }
 }
 
+// A workshop with three households a village and one volunteer, played to landfall. `rounds` has
+// the hours in which they plan a round.
+pub fn workshop(seed: u32, rounds: [(Int, List<Stop>)]) -> Exercise {
+  var exercise = Exercise("Drill", "ann", "code", seed, 3, :workshop)
+  volunteer = exercise.enroll("bo", "Bo")
+  for hour in 1..=8 {
+    for (planned_in, round) in rounds {
+      if planned_in == hour { exercise.plan(volunteer, round) }
+    }
+
+    exercise.play_by_hand(hour, Moment.epoch())
+  }
+
+  exercise
+}
+
 // A whole storm, played at random by four volunteers.
 pub fn random_storm(seed: u32) -> Storm { random_storm_until(seed, 480).0 }
 
