@@ -1,0 +1,111 @@
+// Checks the debrief's last chances by sending each household out alone, moved by the storm's own
+// code, while the shelters fill as they really did.
+import random
+import ./census { Census }
+import ./debrief
+import ./events { Event }
+import ./household { Household }
+import ./invent
+import ./journeys
+import ./rounds { Stop }
+import ./samples
+import ./storm { Storm }
+import ./union { PlaceId, Union }
+
+// `ends` has everyone's whereabouts as each turn ended.
+data History { storm: Storm, ends: List<Census> }
+
+// Invented shelters seldom fill, so in most of these storms they're smaller.
+fn random_history(seed: u32) -> History {
+  var rng = random.new(seed), scenario = invent.scenario(seed, 3)
+  largest = [6, 12, 24, 48][rng.below(4)]
+  for edit place in scenario.union.places {
+    if place.is_shelter() { place.capacity = u16(rng.between(1, largest)) }
+  }
+
+  var storm = Storm(scenario.union, scenario.households)
+  var plans = List<List<Stop>>(), ends = List<Census>()
+  for _ in 0..rng.between(1, 6) {
+    _ = storm.add_volunteer(scenario.office)
+    plans.push(samples.random_round(edit rng, storm))
+  }
+
+  while not storm.census.is_over() {
+    storm.play_turn(edit plans)
+    ends.push(storm.census)
+  }
+
+  History { storm, ends }
+}
+
+// The household, by itself and with an escort at its door, as the turn at `minute` begins.
+fn alone(household: Household, union: Union, minute: Int) -> Census {
+  willing = Household { ..household, id: 0, doubt: 1, livestock: :no_animals, relatives: none }
+  var census = Census(union, [willing])
+  census.begin_escort(census.add_volunteer(household.village), 0)
+  while census.minute < minute { census.end_turn() }
+  census
+}
+
+fn History.gets_in(self, household: Household, start: Int, is_room_assumed: Bool) -> Bool {
+  union = @storm.census.union
+  var census = alone(household, union, start)
+  var log: List<Event> = [Event { minute: 0, what: :warned(0, 0) }]
+  for real in @ends[start / 10..] {
+    journeys.set_out(edit census, edit log)
+    if census.party(0).whereabouts is :home or journeys.is_stranded(log, 0) { return false }
+    census.walk()
+    if census.party(0).standing_at() is some(here) and union.place(here).is_shelter() {
+      has_room = real.occupancy(here) + household.residents <= union.place(here).capacity
+      if has_room or is_room_assumed { return true }
+      log.push(Event { minute: census.minute, what: :turned_away(0, here) })
+    }
+
+    census.end_turn()
+  }
+
+  false
+}
+
+fn History.latest_start(self, household: Household, is_room_assumed: Bool) -> Int? {
+  for turn in reverse 1..48 {
+    if @gets_in(household, turn * 10, is_room_assumed) { return turn * 10 }
+  }
+
+  none
+}
+
+fn minute_of(time: debrief.Time) -> Int { (time.hour - 1) * 60 + time.minute }
+
+test "a household that set out at its last chance would be let in, and no later turn would do" (
+  seed: u32,
+) {
+  history = random_history(seed)
+  for told in debrief.debrief(samples.exercise_of(history.storm)).stayed {
+    household = history.storm.census.party(told.household.id).household
+    shown = minute_of(told.last_chance)
+    if history.latest_start(household, is_room_assumed: false) is some(latest) {
+      expect shown == latest
+    } else {
+      expect history.latest_start(household, is_room_assumed: true) == shown
+    }
+  }
+}
+
+test "a lesson names the flags that fly in the turn in which its warning would come" (seed: u32) {
+  for told in debrief.debrief(samples.exercise_of(random_history(seed).storm)).stayed {
+    given = minute_of(told.last_chance) - 10
+    flags = if given < 120 {
+      "at 1 flag"
+    } else if given < 300 {
+      "at 2 flags"
+    } else {
+      "at 3 flags"
+    }
+
+    for lesson in told.would_have_left_with {
+      is_warning = lesson.remedies.any(remedy => remedy is :megaphone | :warning_visit)
+      expect lesson.text.contains(flags) == is_warning
+    }
+  }
+}
