@@ -158,11 +158,7 @@ fn Census.leg_along(self, id: PathId, from: PlaceId) -> Leg? {
   path = @union.path(id)
   if not path.touches(from) { panic("a walker takes a path from where they stand") }
   if path.is_flooded(@hour()) { return none }
-  Leg {
-    path: id,
-    to: if path.ends.0 == from { path.ends.1 } else { path.ends.0 },
-    minutes_left: path.minutes,
-  }
+  Leg { path: id, to: path.other_end(from), minutes_left: path.minutes }
 }
 
 pub type Start = started | flooded | no_escort
@@ -171,9 +167,7 @@ pub fn Census.set_out(edit self, id: HouseholdId, path: PathId) -> Start {
   from = @party(id).standing_at() else panic("a household sets out from where it stands")
   if @party(id).household.needs_escort() and not @has_escort(id) { return :no_escort }
   leg = @leg_along(path, from) else return :flooded
-
-  // Someone who can't walk far takes twice as long.
-  slowness = if @party(id).household.needs_escort() { 2 } else { 1 }
+  slowness = @party(id).household.slowness()
   @parties[Int(id)].whereabouts = :on_path(Leg { ..leg, minutes_left: leg.minutes_left * slowness })
   :started
 }

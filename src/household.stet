@@ -25,3 +25,8 @@ pub data Household {
 }
 
 pub fn Household.needs_escort(self) -> Bool { @escort_for is not none }
+
+// Someone who can't walk far takes twice as long over a path.
+pub fn Household.slowness(self) -> Int {
+  if @needs_escort() { 2 } else { 1 }
+}

@@ -3,6 +3,7 @@ import ./census { Census, Party }
 import ./events { Event }
 import ./household { HouseholdId }
 import ./mind { is_persuaded, mind_of }
+import ./union { PathId, PlaceId, Union }
 
 // Every household that wants to go, and is standing at a place, takes a path.
 pub fn set_out(edit census: Census, edit log: List<Event>) {
@@ -25,7 +26,12 @@ pub fn set_out(edit census: Census, edit log: List<Event>) {
 }
 
 // A household heads for the nearest shelter that it hasn't found full, by paths that it hasn't
-// found flooded. It learns of either only by getting there.
+// found flooded. Returns none if it knows of no such way.
+pub fn chosen_path(union: Union, here: PlaceId, full: [PlaceId], flooded: [PathId]) -> PathId? {
+  union.next_path(here, union.shelters().filter(shelter => not full.has(shelter)), flooded)
+}
+
+// A household learns that a path has flooded only by trying it.
 fn take_path(edit census: Census, edit log: List<Event>, id: HouseholdId) {
   claim census.parties.size == (old census.parties).size
   claim every at, party in census.parties {
@@ -41,8 +47,7 @@ fn take_path(edit census: Census, edit log: List<Event>, id: HouseholdId) {
   (minute, is_home) = (census.minute, party.whereabouts is :home)
   loop {
     known = mind_of(party.household, log)
-    shelters = census.union.shelters().filter(shelter => not known.full_shelters.has(shelter))
-    path = census.union.next_path(here, shelters, known.flooded_paths) else {
+    path = chosen_path(census.union, here, known.full_shelters, known.flooded_paths) else {
       if not is_home { log.push(Event { minute, what: :stranded(id, here) }) }
       return
     }

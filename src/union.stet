@@ -27,6 +27,10 @@ pub fn Footpath.is_flooded(self, hour: Int) -> Bool { @floods_in is some(first) 
 
 pub fn Footpath.touches(self, place: PlaceId) -> Bool { @ends.0 == place or @ends.1 == place }
 
+pub fn Footpath.other_end(self, from: PlaceId) -> PlaceId {
+  if @ends.0 == from { @ends.1 } else { @ends.0 }
+}
+
 pub data Union { name: Text, places: List<Place>, paths: List<Footpath> }
 
 pub fn Union.place(self, id: PlaceId) -> read Place { @places[Int(id)] }
