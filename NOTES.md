@@ -13,9 +13,6 @@
   until the board matches, and then play that one to learn the floods and minds. That takes under
   two seconds for a seed such as 1971. Mixing the trainer's account into the seed would stop it, but a
   seed would then repeat an exercise only for the same trainer.
-- Should the debrief's remedies have got the household to shelter, and not just changed its mind? They
-  come at its last chance to set out. Replayed in random storms, about one in five left it stranded or
-  still walking at landfall. The alternative is to judge it at the last turn from which it could arrive.
 - May anyone sign up? Anyone who can reach the server can, and one account's 200 exercises can take
   5 MB of memory, so many accounts could fill it. Someone with a code and 50 accounts could also use up
   that exercise's seats for good. The alternative is accounts by invitation.
@@ -31,6 +28,8 @@
 7. Only my team sees our exercise, I'm only ever one of its volunteers, and nobody else plans my round.
 8. Before the debrief, no reply shows the seed, a flood more than an hour ahead, or the mind of a
    household that nobody has called on.
+9. A household that set out at the last chance shown, with everyone else doing as they really did,
+   would be in a shelter by landfall, and no later turn would do. The one exception is where no turn works.
 
 ## Other rules
 - Households decide at the start of a turn, so they act on news one turn after it happens. An event's
@@ -55,10 +54,9 @@
 - Deleting an account deletes the exercises that it trains, and leaves the others.
 - After an outage, a daily exercise plays only the one hour that was due. The next keeps its time of
   day, and is at least 12 hours later.
-- The debrief judges a household that stayed at its last chance, which is the last turn in which its
-  village had a dry way to any shelter. A remedy would have changed its mind by then, but might not
-  have left it time to arrive, or room when it did. `never_warned` also covers a household whose first
-  warning came after that, and wasn't enough.
+- The debrief gives no remedy where none would have been enough. That takes a doubt of 6, only one
+  trusted neighbor, and shelters so full that the last chance is 3:00 or earlier.
+- `never_warned` also covers a household whose first warning came after its last chance, and wasn't enough.
 - The same seed and size always give the same union. Only the debrief shows the seed.
 - An exercise enrolls at most 50 volunteers, counting once each who has left. A member is in at most
   200 exercises.

@@ -78,6 +78,20 @@ weak, but low paths flood in hour 4 or 5, and middle ones in hours 6 to 8. Relat
 leave, until the network fails after hour 4. A household makes for the nearest shelter, and learns
 that it's full, or that a path has flooded, only by getting there.
 
+## Reading the debrief
+
+A household that stayed is judged at its `last_chance`: the last turn in which it could have set out
+and been let into a shelter by landfall. Arriving in the storm's last turn counts.
+- It travels as it would in the storm. If it needs an escort, it has one, and goes at half speed.
+- Everyone else does as they really did. A shelter lets it in if there was room for all of it at the
+  end of the turn in which it arrives, after all who really came in that turn.
+- The storm's first turn is never a last chance. If no other turn works, every shelter is taken to
+  have room.
+
+Its `weighing` is as that turn began. Each lesson in `would_have_left_with` comes in the turn before,
+and goes by the flags of that earlier turn. A lesson can move others too, which the last chance leaves
+out: a neighbor who goes ahead of the household, or follows it, might have taken the room.
+
 ## What's proved, and what's tested
 
 The proofs are about calls that finish. None rules out a panic, which fails its request and saves nothing.
@@ -152,6 +166,8 @@ household had really heard by then. It names only trusted neighbors, and asks fo
 one is needed. There's at least one, unless the household's doubt outweighs a warning at the door and
 all of its trusted neighbors together.
 
-Only tested: that no invented household is that stubborn; that the last chance is the right turn; that
-the household really sets out when the storm is replayed with a remedy; that remedies have nothing to
-spare; and the wording, the reasons and the rest of the debrief.
+Only tested: that a household that set out at its last chance would be let in, and that no later turn
+would do, by walking it from each turn of random storms with the storm's own code; that no invented
+household is too stubborn for a remedy once two flags fly; that the household really sets out when the
+storm is replayed with a remedy; that remedies have nothing to spare; and the wording, the reasons and
+the rest of the debrief.

@@ -1,18 +1,42 @@
-// Checks the debrief's last chances by sending each household out alone, moved by the storm's own
-// code, while the shelters fill as they really did.
 import random
 import ./census { Census }
 import ./debrief
 import ./events { Event }
-import ./household { Household }
 import ./invent
-import ./journeys
 import ./rounds { Stop }
-import ./samples
-import ./storm { Storm }
-import ./union { PlaceId, Union }
+import ./samples { family, megaphone, small_union, waits }
+import ./storm_hour { play_hour }
 
-// `ends` has everyone's whereabouts as each turn ended.
+// Plays a storm in which the School, which holds 4, is the only shelter. Household 1 lives in
+// Market, and takes 3 of its places in the turn after the megaphone, which comes in turn `warned`.
+fn one_shelter_storm(stayer: Household, warned: Size) -> Storm {
+  var union = small_union(), plans = [waits(warned) + [megaphone(1)]]
+  union.places[3].capacity = 0
+  var storm = Storm(union, [stayer, Household { ..family(1, 1), village: 1 }])
+  _ = storm.add_volunteer(1)
+  for _ in 0..8 { play_hour(edit storm, edit plans) }
+  storm
+}
+
+test "a last chance gets the whole household in before the room is taken" {
+  (residents, last) = each((1, 470), (2, 200), (4, 200))
+  stayer = Household { ..family(0, 6), village: 1, residents }
+  expect last_chance(stayer, one_shelter_storm(stayer, 20)) == last
+}
+
+test "where only the first turn works, or none does, every shelter is taken to have room" {
+  (residents, warned, last) = each((2, 1, 10), (2, 0, 470), (5, 20, 470))
+  stayer = Household { ..family(0, 6), village: 1, residents }
+  expect last_chance(stayer, one_shelter_storm(stayer, warned)) == last
+}
+
+test "floods still count where every shelter is taken to have room" {
+  stayer = Household { ..family(0, 6), residents: 5 }
+  expect last_chance(stayer, one_shelter_storm(stayer, 0)) == 110
+}
+
+// The rest checks the debrief by sending each household out alone, moved by the storm's own code,
+// while the shelters fill as they really did. `ends` has everyone's whereabouts as each turn ended.
 data History { storm: Storm, ends: List<Census> }
 
 // Invented shelters seldom fill, so in most of these storms they're smaller.
@@ -67,7 +91,7 @@ fn History.gets_in(self, household: Household, start: Int, is_room_assumed: Bool
   false
 }
 
-fn History.latest_start(self, household: Household, is_room_assumed: Bool) -> Int? {
+fn History.last_way_in(self, household: Household, is_room_assumed: Bool) -> Int? {
   for turn in reverse 1..48 {
     if @gets_in(household, turn * 10, is_room_assumed) { return turn * 10 }
   }
@@ -84,10 +108,10 @@ test "a household that set out at its last chance would be let in, and no later 
   for told in debrief.debrief(samples.exercise_of(history.storm)).stayed {
     household = history.storm.census.party(told.household.id).household
     shown = minute_of(told.last_chance)
-    if history.latest_start(household, is_room_assumed: false) is some(latest) {
+    if history.last_way_in(household, is_room_assumed: false) is some(latest) {
       expect shown == latest
     } else {
-      expect history.latest_start(household, is_room_assumed: true) == shown
+      expect history.last_way_in(household, is_room_assumed: true) == shown
     }
   }
 }

@@ -2,6 +2,7 @@
 import json { Json }
 import ./board { PlaceView }
 import ./census { Headcount, Leg }
+import ./chances
 import ./events { VolunteerId }
 import ./exercise { Exercise }
 import ./hindsight { Remedy, known_before }
@@ -157,7 +158,7 @@ pub spec fn Stayer.explains(self, household: Household, storm: Storm) -> Bool {
 fn stayer(household: Household, storm: Storm) -> Stayer {
   claim result.explains(household, storm)
 
-  last = hindsight.last_chance(storm.census.union, household.village)
+  last = chances.last_chance(household, storm)
   known = known_before(household, storm.log, last)
   weighing = mind_of(household, known).weigh(household)
   reason: Reason = if weighing.shortfall() == 0 {
@@ -170,8 +171,9 @@ fn stayer(household: Household, storm: Storm) -> Stayer {
     :not_persuaded
   }
 
-  lessons = hindsight.smallest_remedies(household, known, last - turn_minutes).map(remedies => {
-    var parts = remedies.map(remedy => describe(remedy, household, storm, last))
+  turn_before = last - turn_minutes
+  lessons = hindsight.smallest_remedies(household, known, turn_before).map(remedies => {
+    var parts = remedies.map(remedy => describe(remedy, household, storm, turn_before))
     if household.escort_for is some(resident) { parts.push("an escort for {resident}") }
     Lesson { remedies, needs_escort: household.needs_escort(), text: parts.join(", and ") }
   })
@@ -185,8 +187,9 @@ fn stayer(household: Household, storm: Storm) -> Stayer {
   }
 }
 
-fn describe(remedy: Remedy, household: Household, storm: Storm, last: Minute) -> Text {
-  flags = storm_time.flags_in(hour_of(last)).with_noun("flag", "flags")
+// The remedy comes in the turn at `minute`.
+fn describe(remedy: Remedy, household: Household, storm: Storm, minute: Minute) -> Text {
+  flags = storm_time.flags_in(hour_of(minute)).with_noun("flag", "flags")
   match remedy {
     :megaphone => "a megaphone warning at {flags}"
     :warning_visit => "a warning at the door at {flags}"
@@ -199,7 +202,7 @@ fn describe(remedy: Remedy, household: Household, storm: Storm, last: Minute) ->
       ).household
       name = household_name(kin, storm.census.union)
       had_left =
-        storm.log.any(event => event.minute < last and event.what == :left(kin.id, kin.village))
+        storm.log.any(event => event.minute <= minute and event.what == :left(kin.id, kin.village))
       if had_left { "word that {name} had left" } else { "{name} leaving first, with word of it" }
     }
   }

@@ -6,8 +6,7 @@ import json { Json }
 import ./events { Event, Happening }
 import ./household { Household, HouseholdId }
 import ./mind { Mind, is_persuaded, mind_of }
-import ./storm_time { Minute, flags_in, hour_of, last_hour, turn_minutes }
-import ./union { PlaceId, Union }
+import ./storm_time { Minute, flags_in, hour_of }
 
 pub data Neighbor { household: HouseholdId }
 
@@ -19,16 +18,6 @@ pub type Remedy =
   | neighbor_leaving(Neighbor)
 
 pub Remedy is Json { tag = :member("is") }
-
-// The last turn in which the village had a dry way to a shelter. Later news was of no use.
-pub fn last_chance(union: Union, village: PlaceId) -> Minute {
-  for hour in reverse 1..last_hour + 1 {
-    has_way = union.next_path(village, union.shelters(), union.flooded(hour)) is not none
-    if has_way { return hour * 60 - turn_minutes }
-  }
-
-  panic("no village is cut off before the storm begins")
-}
 
 // What had reached the household when the turn at `minute` began.
 pub fn known_before(household: Household, log: [Event], minute: Minute) -> List<Event> {

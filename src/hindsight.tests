@@ -1,11 +1,6 @@
 import ./rounds { Stop }
 import ./samples { family, megaphone, played, small_union, visit, waits }
 
-test "a village's last chance is the turn before its last way floods" {
-  expect last_chance(small_union(), 0) == 110
-  expect last_chance(small_union(), 1) == 470
-}
-
 test "each of the smallest remedies is found" {
   watcher = Household { ..family(0, 2), trusts: [1] }
   follows: Remedy = :neighbor_leaving(Neighbor { household: 1 })
@@ -29,9 +24,8 @@ test "when the storm is replayed with the remedy, the household leaves" {
   expect played([farm], [round], 8).census.party(0).whereabouts == :in_shelter(2)
 }
 
-// invent.tests checks that everyone trusts a neighbor, and that no village is cut off before
-// hour 4.
-test "even the most stubborn household that can be invented has a remedy" {
+// invent.tests checks that everyone trusts a neighbor.
+test "even the most stubborn household that can be invented has a remedy, once two flags fly" {
   stubborn = Household {
     ..family(0, 6),
     trusts: [1],
@@ -41,6 +35,7 @@ test "even the most stubborn household that can be invented has a remedy" {
   }
 
   follows: Remedy = :neighbor_leaving(Neighbor { household: 1 })
-  expect smallest_remedies(stubborn, [], 160)
+  expect smallest_remedies(stubborn, [], each(120, 160))
     == [[:warning_visit, :livestock_moved, :word_of_relatives, follows]]
+  expect smallest_remedies(stubborn, [], 110).is_empty()
 }

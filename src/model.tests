@@ -2,6 +2,7 @@
 // shares no rule with the code.
 import random
 import ./census { Census }
+import ./chances
 import ./events { Event }
 import ./hindsight { Remedy }
 import ./household { Household, HouseholdId }
@@ -129,7 +130,7 @@ test "everyone who stayed has a remedy, which the model finds enough and no more
   storm = samples.random_storm(seed)
   for party in storm.census.parties.filter(party => party.whereabouts is :home) {
     household = party.household
-    last = hindsight.last_chance(storm.census.union, household.village)
+    last = chances.last_chance(household, storm)
     var heard = Heard {}, gone = List<HouseholdId>()
     for event in storm.log.filter(event => event.minute < last) {
       heard.add(household, event, storm.census)
@@ -151,17 +152,5 @@ test "everyone who stayed has a remedy, which the model finds enough and no more
         )
       }
     }
-  }
-}
-
-test "a village has a dry way until its last chance, and none after it" (seed: u32) {
-  var census = samples.invented(seed, 3, 0).census
-  while not census.is_over() {
-    for place in census.union.places.filter(place => place.capacity == 0) {
-      last = hindsight.last_chance(census.union, place.id)
-      expect has_dry_way(census, place.id) == (census.minute <= last)
-    }
-
-    census.end_turn()
   }
 }
