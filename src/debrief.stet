@@ -3,7 +3,7 @@ import json { Json }
 import ./board { PlaceView }
 import ./census { Headcount, Leg }
 import ./chances
-import ./events { VolunteerId }
+import ./events { Event, VolunteerId }
 import ./exercise { Exercise }
 import ./hindsight { Remedy, known_before }
 import ./household { Household, HouseholdId }
@@ -139,12 +139,14 @@ fn caught(household: Household, leg: Leg, storm: Storm) -> Caught {
 
 // Each lesson, in the turn before the last chance that's shown, would have been enough on top of
 // what the household had really heard by then. There's a lesson unless nothing could have been.
+// A household that a warning reached, however late, isn't called never warned.
 pub spec fn Stayer.explains(self, household: Household, storm: Storm) -> Bool {
   opaque
   last = (@last_chance.hour - 1) * 60 + @last_chance.minute
   known = mind_of(household, storm.log.filter(event => event.minute < last))
   @household.id == household.id
     and @weighing == known.weigh(household)
+    and (if @reason is :never_warned { not was_warned(household, storm.log) })
     and (if hindsight.can_be_persuaded(household, last - 10) {
       not @would_have_left_with.is_empty()
     })
@@ -153,6 +155,16 @@ pub spec fn Stayer.explains(self, household: Household, storm: Storm) -> Bool {
         and hindsight.names_only_trusted(household, lesson.remedies)
         and lesson.needs_escort == (household.escort_for is not none)
     }
+}
+
+spec fn was_warned(household: Household, log: [Event]) -> Bool {
+  any event in log {
+    match event.what {
+      :megaphone(_, village) => village == household.village and not household.is_outlying
+      :warned(_, id) => id == household.id
+      else => false
+    }
+  }
 }
 
 fn stayer(household: Household, storm: Storm) -> Stayer {
