@@ -30,6 +30,7 @@
    household that nobody has called on.
 9. A household that set out at the last chance shown, with everyone else doing as they really did,
    would be in a shelter by landfall, and no later turn would do. The one exception is where no turn works.
+10. The debrief never says `never_warned` of a household that a warning reached.
 
 ## Other rules
 - Households decide at the start of a turn, so they act on news one turn after it happens. An event's
@@ -56,7 +57,6 @@
   day, and is at least 12 hours later.
 - The debrief gives no remedy where none would have been enough. That takes a doubt of 6, only one
   trusted neighbor, and shelters so full that the last chance is 3:00 or earlier.
-- `never_warned` also covers a household whose first warning came after its last chance, and wasn't enough.
 - The same seed and size always give the same union. Only the debrief shows the seed.
 - An exercise enrolls at most 50 volunteers, counting once each who has left. A member is in at most
   200 exercises.

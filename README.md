@@ -92,6 +92,16 @@ Its `weighing` is as that turn began. Each lesson in `would_have_left_with` come
 and goes by the flags of that earlier turn. A lesson can move others too, which the last chance leaves
 out: a neighbor who goes ahead of the household, or follows it, might have taken the room.
 
+Its `reason` is the first of these that fits:
+
+| Reason | The household |
+|-|-|
+| `no_escort` | Was persuaded at its last chance |
+| `persuaded_too_late` | Was persuaded by landfall |
+| `never_warned` | Was never reached by a warning |
+| `warned_too_late` | Had its first warning in the turn of its last chance, or later |
+| `not_persuaded` | Was warned in time, but that wasn't enough |
+
 ## What's proved, and what's tested
 
 The proofs are about calls that finish. None rules out a panic, which fails its request and saves nothing.
@@ -164,10 +174,11 @@ Proved: it lists as having stayed just the households that are at home. Each rem
 before the last chance that's shown, is enough by the table of weights above, on top of what the
 household had really heard by then. It names only trusted neighbors, and asks for an escort just when
 one is needed. There's at least one, unless the household's doubt outweighs a warning at the door and
-all of its trusted neighbors together.
+all of its trusted neighbors together. The reason is the first in the table above that fits, at the last
+chance that's shown, so no household that a warning reached is called `never_warned`.
 
 Only tested: that a household that set out at its last chance would be let in, and that no later turn
 would do, by walking it from each turn of random storms with the storm's own code; that no invented
 household is too stubborn for a remedy once two flags fly; that the household really sets out when the
-storm is replayed with a remedy; that remedies have nothing to spare; and the wording, the reasons and
-the rest of the debrief.
+storm is replayed with a remedy; that remedies have nothing to spare; and the wording and the rest of the
+debrief.

@@ -43,7 +43,7 @@ pub data Caught {
   turned_away_from: List<PlaceId>,
 }
 
-pub type Reason = never_warned | not_persuaded | persuaded_too_late | no_escort
+pub type Reason = never_warned | warned_too_late | not_persuaded | persuaded_too_late | no_escort
 
 // `weighing` is as it stood at the household's last chance to leave. Any one of
 // `would_have_left_with` would have been enough.
@@ -137,16 +137,17 @@ fn caught(household: Household, leg: Leg, storm: Storm) -> Caught {
   }
 }
 
-// Each lesson, in the turn before the last chance that's shown, would have been enough on top of
-// what the household had really heard by then. There's a lesson unless nothing could have been.
-// A household that a warning reached, however late, isn't called never warned.
+// The reason is true. Each lesson, in the turn before the last chance that's shown, would have been
+// enough on top of what the household had really heard by then. There's a lesson unless nothing
+// could have been.
 pub spec fn Stayer.explains(self, household: Household, storm: Storm) -> Bool {
   opaque
   last = (@last_chance.hour - 1) * 60 + @last_chance.minute
-  known = mind_of(household, storm.log.filter(event => event.minute < last))
+  in_time = storm.log.filter(event => event.minute < last)
+  known = mind_of(household, in_time)
   @household.id == household.id
     and @weighing == known.weigh(household)
-    and (if @reason is :never_warned { not was_warned(household, storm.log) })
+    and @reason.is_true(household, in_time, storm.log)
     and (if hindsight.can_be_persuaded(household, last - 10) {
       not @would_have_left_with.is_empty()
     })
@@ -155,6 +156,20 @@ pub spec fn Stayer.explains(self, household: Household, storm: Storm) -> Bool {
         and hindsight.names_only_trusted(household, lesson.remedies)
         and lesson.needs_escort == (household.escort_for is not none)
     }
+}
+
+// `in_time` is the part of `log` that came before the last chance.
+spec fn Reason.is_true(self, household: Household, in_time: [Event], log: [Event]) -> Bool {
+  was_ready = is_persuaded(household, in_time)
+  was_persuaded = was_ready or is_persuaded(household, log)
+  match self {
+    :no_escort => was_ready
+    :persuaded_too_late => was_persuaded and not was_ready
+    :never_warned => not was_persuaded and not was_warned(household, log)
+    :warned_too_late =>
+      not was_persuaded and was_warned(household, log) and not was_warned(household, in_time)
+    :not_persuaded => not was_persuaded and was_warned(household, in_time)
+  }
 }
 
 spec fn was_warned(household: Household, log: [Event]) -> Bool {
@@ -173,16 +188,7 @@ fn stayer(household: Household, storm: Storm) -> Stayer {
   last = chances.last_chance(household, storm)
   known = known_before(household, storm.log, last)
   weighing = mind_of(household, known).weigh(household)
-  reason: Reason = if weighing.shortfall() == 0 {
-    :no_escort
-  } else if is_persuaded(household, storm.log) {
-    :persuaded_too_late
-  } else if weighing.warning == 0 {
-    :never_warned
-  } else {
-    :not_persuaded
-  }
-
+  reason = reason_for(weighing, mind_of(household, storm.log).weigh(household))
   turn_before = last - turn_minutes
   lessons = hindsight.smallest_remedies(household, known, turn_before).map(remedies => {
     var parts = remedies.map(remedy => describe(remedy, household, storm, turn_before))
@@ -196,6 +202,20 @@ fn stayer(household: Household, storm: Storm) -> Stayer {
     last_chance: time_of(last),
     weighing,
     would_have_left_with: lessons,
+  }
+}
+
+fn reason_for(at_last_chance: Weighing, at_landfall: Weighing) -> Reason {
+  if at_last_chance.shortfall() == 0 {
+    :no_escort
+  } else if at_landfall.shortfall() == 0 {
+    :persuaded_too_late
+  } else if at_landfall.warning == 0 {
+    :never_warned
+  } else if at_last_chance.warning == 0 {
+    :warned_too_late
+  } else {
+    :not_persuaded
   }
 }
 

@@ -105,15 +105,15 @@ test "those who really came in the same turn get the room, and a lesson has its 
 
 test "a household that's first warned after its last chance was warned too late" {
   told = debrief(workshop(4, [(1, [walk(1)]), (5, [visit(3)])]))
-  expect told.about(3).reason.name == "warned_too_late"
+  expect told.about(3).reason == :warned_too_late
   expect told.about(3).last_chance == at(4, 50) and told.about(3).weighing.warning == 0
   expect told.about(4).reason == :never_warned and told.about(5).reason == :never_warned
 }
 
 test "a warning in the turn of the last chance is too late, and one in the turn before isn't" {
-  (turns, reason, warning) = each((5, "warned_too_late", 0), (4, "not_persuaded", 4))
+  (turns, reason, warning) = each((5, Reason.warned_too_late, 0), (4, Reason.not_persuaded, 4))
   told = debrief(workshop(4, [(1, [walk(1)]), (4, waits(turns) + [visit(3)])])).about(3)
-  expect told.reason.name == reason and told.weighing.warning == warning
+  expect told.reason == reason and told.weighing.warning == warning
 }
 
 test "the debrief counts what each volunteer did" {
