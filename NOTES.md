@@ -1,22 +1,7 @@
 # Notes
 
 ## Open questions
-- Can a trainer play faster than one storm hour a day? The spec doesn't say. An exercise is daily
-  unless its trainer creates it as a workshop, where the trainer plays each hour by hand.
-- May volunteers read the debrief? The spec calls it the trainer's, so only the trainer can.
-- Do the able members of a household leave without someone who needs an escort? Here a household
-  stays together, so they all wait.
-- The weights behind a household's decision are invented, and come from no survey. Someone who
-  knows the coast should look at them before they're used to teach.
-- Must the seed be safe from a volunteer who sets out to find it? No reply shows it before the debrief,
-  but the same seed always gives the same union. So a volunteer can try seeds in workshops of their own
-  until the board matches, and then play that one to learn the floods and minds. That takes under
-  two seconds for a seed such as 1971. Mixing the trainer's account into the seed would stop it, but a
-  seed would then repeat an exercise only for the same trainer.
-- May anyone sign up? Anyone who can reach the server can, and one account's 200 exercises can take
-  5 MB of memory, so many accounts could fill it. Someone with a code and 50 accounts could also use up
-  that exercise's seats for good. The alternative is accounts by invitation.
-- Names and reports are in English. Should they be in Bangla?
+None.
 
 ## What must always hold
 1. A household acts only on warnings and departures that could have reached it.
@@ -36,6 +21,7 @@
 - Households decide at the start of a turn, so they act on news one turn after it happens. An event's
   time is the start of its turn.
 - Whoever is on a path as it floods wades on to its end.
+- A household stays together, so its able members wait with someone who needs an escort.
 - A household that has left never goes back. With no way to a shelter that might have room, it's
   stranded for good, is counted on its last path, and keeps its escort.
 - A shelter takes a whole household or none of it. Volunteers take up no room, and aren't residents.
@@ -57,6 +43,6 @@
   day, and is at least 12 hours later.
 - The debrief gives no remedy where none would have been enough. That takes a doubt of 6, only one
   trusted neighbor, and shelters so full that the last chance is 3:00 or earlier.
-- The same seed and size always give the same union. Only the debrief shows the seed.
+- Only the debrief shows the seed.
 - An exercise enrolls at most 50 volunteers, counting once each who has left. A member is in at most
   200 exercises.

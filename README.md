@@ -11,7 +11,12 @@ trainer's debrief shows who reached shelter, who stayed and what would have chan
     tmp/main
 
 It listens on 127.0.0.1:8080 and saves in data/. `HOST`, `PORT` and `DATA` change those, and `HOSTS`
-lists the names that it answers to. This plays a workshop, which doesn't wait a day between hours:
+lists the names that it answers to.
+
+Sign-up is open. Anyone who can reach the service can make accounts and fill its memory, since each
+account's 200 exercises can take 5 MB or more. So let only people that you trust reach it.
+
+This plays a workshop, which doesn't wait a day between hours:
 
     api=127.0.0.1:8080
     sign_up() { curl -s $api/join --json '{"name": "'$1'", "password": "a long password"}' | jq -r .token; }
@@ -49,6 +54,10 @@ lists the names that it answers to. This plays a workshop, which doesn't wait a 
 
 A refusal looks like `{"error": "wrong_hour", "message": "…"}`.
 
+The same `seed` and size give the same union, for any trainer. So a volunteer can guess a small seed,
+by trying seeds in workshops of their own until the board matches, and learn the floods and minds in
+advance. A trainer who minds should leave `seed` out, and a random one is used.
+
 ## How it's played
 
 An hour is six turns of ten minutes. A volunteer walks to each stop by the quickest dry way, and
@@ -65,7 +74,8 @@ spends a turn there. Stops that don't fit in the hour carry over to the next.
 | `{"do": "wait"}` | Lets a turn pass |
 
 A household leaves once its reasons to go weigh as much as its reasons to stay. The board shows that
-weighing, and whom the household trusts, only after a volunteer has called at its door.
+weighing, and whom the household trusts, only after a volunteer has called at its door. The weights are
+invented, and come from no survey.
 
 | To go | Weight | To stay | Weight |
 |-|-|-|-|
@@ -165,8 +175,7 @@ reports and rounds in the same words, and the same new volunteers, once their co
 
 That proof, in src/secrecy.stet, stops at the functions that make those replies. That no route adds a
 secret on the way out is tested, by comparing all that a volunteer is sent by two such servers.
-Neither covers how long a reply takes, what the team can infer from who leaves, or guessing the seed
-(see NOTES.md).
+Neither covers how long a reply takes, what the team can infer from who leaves, or guessing the seed.
 
 ### The debrief
 
