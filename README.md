@@ -183,7 +183,7 @@ Proved: it lists as having stayed just the households that are at home. Each rem
 before the last chance that's shown, is enough by the table of weights above, on top of what the
 household had really heard by then. It names only trusted neighbors, and asks for an escort just when
 one is needed. There's at least one, unless the household's doubt outweighs a warning at the door and
-all of its trusted neighbors together. The reason is the first in the table above that fits, at the last
+all of its trusted neighbors together. Its `reason` is the first of the five that fits, at the last
 chance that's shown, so no household that a warning reached is called `never_warned`.
 
 Only tested: that a household that set out at its last chance would be let in, and that no later turn
