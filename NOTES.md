@@ -13,9 +13,15 @@ None.
 7. Only my team sees our exercise, I'm only ever one of its volunteers, and nobody else plans my round.
 8. Before the debrief, no reply shows the seed, a flood more than an hour ahead, or the mind of a
    household that nobody has called on.
-9. A household that set out at the last chance shown, with everyone else doing as they really did,
-   would be in a shelter by landfall, and no later turn would do. The one exception is where no turn works.
+9. A household that set out at the last chance shown, with the directions that it had heard and would
+   hear on its way, and with everyone else doing as they really did, would be in a shelter by landfall,
+   and no later turn would do. The one exception is where no turn works.
 10. The debrief never says `never_warned` of a household that a warning reached.
+11. A household acts only on directions that could have reached it, and they add nothing to its
+    reasons to leave.
+12. `would_have_reached` lists just the shelters that would have taken the household in, had it been
+    directed there as it left.
+13. Where nobody gives directions, they change no answer, apart from `would_have_reached`.
 
 ## Other rules
 - Households decide at the start of a turn, so they act on news one turn after it happens. An event's
@@ -25,7 +31,11 @@ None.
 - A household that has left never goes back. With no way to a shelter that might have room, it's
   stranded for good, is counted on its last path, and keeps its escort.
 - A shelter takes a whole household or none of it. Volunteers take up no room, and aren't residents.
-- A household that's persuaded but knows of no way out stays at home.
+- A household that's persuaded but knows of no way out stays at home. If directions told it of the
+  floods, it doesn't go to look at them, so no report says that it found them.
+- A visit with no word of relatives still gives its directions, and so does an escort that isn't used.
+- An outlying household hears a megaphone's directions as it arrives in a village, even in its own.
+- A household keeps its `directed_to` once it's stranded or in a shelter, even a different one.
 - Volunteers have radios. They avoid flooded paths, see water rising an hour ahead, and skip at no
   cost a stop that they can't reach, or whose household has left.
 - An escort persuades nobody. If the household doesn't set out in the next turn, the escort moves on.
