@@ -28,11 +28,16 @@ test "an exercise is created once for each idempotency key, even across a crash"
   })
 }
 
-fn new_exercise(trainer: TestClient, title: Str = "Drill", pace: Str = "workshop") -> Text {
+fn new_exercise(
+  trainer: TestClient,
+  title: Str = "Drill",
+  pace: Str = "workshop",
+  seed: Int = 1,
+) -> Text {
   body = json.object()
     .put("title", title)
     .put("pace", pace)
-    .put("seed", 1)
+    .put("seed", seed)
     .put("households_per_village", 3)
   "/exercises/{trainer.post("/exercises", body.finish()).text_at("id")}"
 }
@@ -228,6 +233,39 @@ test "a round with a mistake is refused whole, and the stop is named" with scena
   })
 }
 
+// Ann's workshop has this seed, and Bo is her volunteer.
+fn seeded_team(seed: Int) -> (TestClient, TestClient, Text) {
+  (ann, bo) = (sign_up("ann"), sign_up("bo"))
+  exercise = new_exercise(ann, seed: seed)
+  expect enroll(ann, exercise, bo).status() == 201
+  (ann, bo, exercise)
+}
+
+test "a round shows its stops' shelters, and stands when one with bad directions is refused"
+    with scenarios {
+  with_server(() => {
+    (_, bo, exercise) = seeded_team(3)
+    stops = `{"do":"megaphone","place":2,"shelter":7},{"do":"escort","household":14,"shelter":6},`
+      + `{"do":"visit","household":0,"about":"warning","shelter":8},{"do":"megaphone","place":2}`
+    expect plan(bo, exercise, 1, stops).status() == 204
+
+    for (stop, code) in [
+      (`{"do":"megaphone","place":2,"shelter":4}`, "not_a_shelter"),
+      (`{"do":"megaphone","place":2,"shelter":9}`, "no_such_place"),
+      (`{"do":"megaphone","place":2,"shelter":-1}`, "no_such_place"),
+      (`{"do":"megaphone","place":6,"shelter":4}`, "not_a_village"),
+    ] {
+      refused = plan(bo, exercise, 1, `{"do":"wait"},` + stop)
+      expect refused.status() == 400 and refused.text_at("error") == code
+      expect refused.text_at("field") == "stops[1]"
+    }
+
+    expect plan(bo, exercise, 1, `{"do":"walk","place":2,"shelter":7}`).status() == 400
+    expect plan(bo, exercise, 1, `{"do":"wait","shelter":7}`).status() == 400
+    expect bo.get(exercise).json_at("volunteers.0.round") == "[{stops}]"
+  })
+}
+
 test "an hour is played once, and a round that races it is either played or refused"
     with scenarios {
   with_server(() => {
@@ -328,7 +366,7 @@ fn set_up_team(name: Str) -> Customer {
       .filled_by(18, i => i)
       .find_where(i => board.text_at("households.{i}.livestock") == "cattle")
     else panic("someone keeps cattle")
-  stops = `{"do":"megaphone","place":4},`
+  stops = `{"do":"megaphone","place":4},{"do":"megaphone","place":4,"shelter":8},`
     + json.object().put("do", "visit").put("household", farm).put("about", "livestock").finish()
   expect plan(volunteer, exercise, 1, stops).status() == 204
   expect play(trainer, exercise, 1).status() == 200

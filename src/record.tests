@@ -75,7 +75,8 @@ fn Turn.deed_at(self, stop: Stop, by: VolunteerId) -> Happening? {
 fn Turn.follow_round(self, by: VolunteerId, here: PlaceId, edit deeds: List<Happening>) -> Int {
   for done, stop in @planned[Int(by)] {
     (goal, house): (PlaceId, HouseholdId?) = match stop {
-      :megaphone(at) | :walk(at) => (at.place, none)
+      :megaphone(call) => (call.place, none)
+      :walk(at) => (at.place, none)
       :visit(visit) => (@village_of(visit.household), some(visit.household))
       :escort(at) => (@village_of(at.household), some(at.household))
       :wait => (here, none)

@@ -23,6 +23,7 @@ pub fn error_for_stop(stop: Int, mistake: Mistake) -> error.Error {
     :needs_no_escort => error.bad_request("that household needs no escort", code: "needs_no_escort")
     :has_no_livestock =>
       error.bad_request("that household has no livestock", code: "has_no_livestock")
+    :not_a_shelter => error.bad_request("directions lead to a shelter", code: "not_a_shelter")
   }
 
   error.with_field(failure, "stops[{stop}]")

@@ -11,10 +11,14 @@ pub type Topic = warning | livestock | relatives
 
 pub data AtPlace { place: PlaceId }
 pub data AtHouse { household: HouseholdId }
-pub data Visit { household: HouseholdId, about: Topic = :warning }
+
+// A stop with a `shelter` also gives directions to it.
+pub data Megaphone { place: PlaceId, shelter: PlaceId? = none }
+pub data Visit { household: HouseholdId, about: Topic = :warning, shelter: PlaceId? = none }
+pub data Escort { household: HouseholdId, shelter: PlaceId? = none }
 
 // A volunteer walks to each stop by the quickest dry way. All but a `walk` then take one turn.
-pub type Stop = megaphone(AtPlace) | visit(Visit) | escort(AtHouse) | walk(AtPlace) | wait
+pub type Stop = megaphone(Megaphone) | visit(Visit) | escort(Escort) | walk(AtPlace) | wait
 pub Stop is Json { tag = :member("do") }
 
 pub type Mistake =
@@ -23,12 +27,17 @@ pub type Mistake =
   | not_a_village
   | needs_no_escort
   | has_no_livestock
+  | not_a_shelter
 
 // Uses only what the team can see, so that a refusal gives nothing away.
 pub fn Stop.mistake(self, census: Census) -> Mistake? {
+  @mistake_in_target(census) else @mistake_in_directions(census)
+}
+
+fn Stop.mistake_in_target(self, census: Census) -> Mistake? {
   match self {
-    :megaphone(at) | :walk(at) => {
-      place = census.union.places.get(Int(at.place)) else return :no_such_place
+    :megaphone(Megaphone { place: id, .. }) | :walk(AtPlace { place: id }) => {
+      place = census.union.places.get(Int(id)) else return :no_such_place
       if self is :megaphone(_) and place.is_shelter() { :not_a_village } else { none }
     }
     :visit(visit) => {
@@ -44,6 +53,21 @@ pub fn Stop.mistake(self, census: Census) -> Mistake? {
   }
 }
 
+// A shelter that's full or cut off is no mistake.
+fn Stop.mistake_in_directions(self, census: Census) -> Mistake? {
+  place = census.union.places.get(Int(try @shelter())) else return :no_such_place
+  if place.is_shelter() { none } else { :not_a_shelter }
+}
+
+fn Stop.shelter(self) -> PlaceId? {
+  match self {
+    :megaphone(call) => call.shelter
+    :visit(visit) => visit.shelter
+    :escort(offer) => offer.shelter
+    :walk(_) | :wait => none
+  }
+}
+
 fn Stop.household(self) -> HouseholdId? {
   match self {
     :visit(visit) => visit.household
@@ -54,7 +78,7 @@ fn Stop.household(self) -> HouseholdId? {
 
 // Returns none for a stop that can be made anywhere.
 fn Stop.place(self, census: Census) -> PlaceId? {
-  if self is :megaphone(at) | :walk(at) { return at.place }
+  if self is :megaphone(Megaphone { place, .. }) | :walk(AtPlace { place }) { return place }
   census.party(try @household()).household.village
 }
 
@@ -165,9 +189,9 @@ fn start_walking(edit census: Census, id: VolunteerId, from: PlaceId, to: PlaceI
 fn make_stop(edit census: Census, id: VolunteerId, stop: Stop) -> Happening? {
   match stop {
     :megaphone(at) => :megaphone(id, at.place)
-    :visit(Visit { household, about: :warning }) => :warned(id, household)
-    :visit(Visit { household, about: :livestock }) => :livestock_moved(id, household)
-    :visit(Visit { household, about: :relatives }) => {
+    :visit(Visit { household, about: :warning, .. }) => :warned(id, household)
+    :visit(Visit { household, about: :livestock, .. }) => :livestock_moved(id, household)
+    :visit(Visit { household, about: :relatives, .. }) => {
       has_word = census.party(household).household.relatives is some(kin)
         and census.party(kin).whereabouts is not :home
       if has_word { :told_relatives_left(id, household) } else { :had_no_word(id, household) }

@@ -87,3 +87,22 @@ test "a stop that makes no sense is a mistake" {
     stop => stop.mistake(census) is none
   )
 }
+
+test "directions have to lead to a shelter, which is checked after the rest of the stop" {
+  census = Census(small_union(), [family(0, 1), frail_family(1, 1)])
+  (place, mistake): (Int, Mistake?) = each(
+    (2, none),
+    (1, some(:not_a_shelter)),
+    (4, some(:no_such_place)),
+    (-1, some(:no_such_place)),
+  )
+  shelter = PlaceId(place)
+  for stop in [megaphone(0, shelter), visit(0, :relatives, shelter), escort(1, shelter)] {
+    expect stop.mistake(census) == mistake
+  }
+
+  expect megaphone(2, shelter).mistake(census) == :not_a_village
+  expect visit(2, :warning, shelter).mistake(census) == :no_such_household
+  expect visit(0, :livestock, shelter).mistake(census) == :has_no_livestock
+  expect escort(0, shelter).mistake(census) == :needs_no_escort
+}

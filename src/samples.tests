@@ -3,7 +3,7 @@ import random
 import ./exercise { Exercise, Seat }
 import ./household { Doubt, Household, HouseholdId }
 import ./invent
-import ./rounds { AtHouse, AtPlace, Stop, Topic, Visit }
+import ./rounds { AtPlace, Escort, Megaphone, Stop, Topic, Visit }
 import ./storm { Storm }
 import ./storm_hour { play_hour }
 import ./union { Footpath, Place, PlaceId, Union }
@@ -67,13 +67,17 @@ pub fn frail_family(id: HouseholdId, doubt: Doubt) -> Household {
   Household { ..family(id, doubt), escort_for: "a grandmother" }
 }
 
-pub fn megaphone(place: PlaceId) -> Stop { :megaphone(AtPlace { place }) }
-
-pub fn visit(household: HouseholdId, about: Topic = :warning) -> Stop {
-  :visit(Visit { household, about })
+pub fn megaphone(place: PlaceId, shelter: PlaceId? = none) -> Stop {
+  :megaphone(Megaphone { place, shelter })
 }
 
-pub fn escort(household: HouseholdId) -> Stop { :escort(AtHouse { household }) }
+pub fn visit(household: HouseholdId, about: Topic = :warning, shelter: PlaceId? = none) -> Stop {
+  :visit(Visit { household, about, shelter })
+}
+
+pub fn escort(household: HouseholdId, shelter: PlaceId? = none) -> Stop {
+  :escort(Escort { household, shelter })
+}
 
 pub fn walk(place: PlaceId) -> Stop { :walk(AtPlace { place }) }
 

@@ -2,7 +2,7 @@
 import ./census { Party, Post }
 import ./events { Event, Happening, VolunteerId }
 import ./household { HouseholdId }
-import ./rounds { AtPlace, Stop, Visit }
+import ./rounds { Megaphone, Stop, Visit }
 import ./union { PlaceId }
 
 // The volunteer who's named is standing there, any household that they call on is at home, and
@@ -54,7 +54,7 @@ pub spec fn was_planned(what: Happening, plans: [List<Stop>]) -> Bool {
 
 pub spec fn is_on(what: Happening, round: [Stop]) -> Bool {
   match what {
-    :megaphone(_, place) => round.has(:megaphone(AtPlace { place }))
+    :megaphone(_, place) => round.has(:megaphone(Megaphone { place }))
     :warned(_, household) => round.has(:visit(Visit { household, about: :warning }))
     :livestock_moved(_, household) => round.has(:visit(Visit { household, about: :livestock }))
     :told_relatives_left(_, household) => round.has(:visit(Visit { household, about: :relatives }))
