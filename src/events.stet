@@ -22,8 +22,9 @@ pub type Happening =
   | sheltered(household: HouseholdId, shelter: PlaceId)
   | stranded(household: HouseholdId, place: PlaceId)
 
-// `minute` is the start of the turn in which it happened.
-pub data Event { minute: Minute, what: Happening }
+// `minute` is the start of the turn in which it happened. If it's a volunteer's stop that gave
+// directions, `shelter` is where to.
+pub data Event { minute: Minute, what: Happening, shelter: PlaceId? = none }
 
 pub const last_hour_with_phones = 4
 

@@ -116,8 +116,8 @@ pub fn Exercise.play_hour(edit self, now: Moment) {
   claim every i in (old @storm.log).size..@storm.log.size {
     if @storm.log[i].what.volunteer() is some(by) {
       (old @seats).get(Int(by)) is some(seat) and match seat {
-        some(taken) => witness.is_on(@storm.log[i].what, taken.round)
-        none => witness.is_on(@storm.log[i].what, [])
+        some(taken) => witness.is_on(@storm.log[i], taken.round)
+        none => witness.is_on(@storm.log[i], [])
       }
     }
   }

@@ -14,6 +14,7 @@ data Turn {
   planned: List<List<Stop>>,
   remaining: List<List<Stop>>,
   recorded: List<Happening>,
+  named: List<(Happening, PlaceId)>,  // The deeds that are recorded with a shelter.
 }
 
 fn random_turns(seed: u32) -> List<Turn> {
@@ -27,7 +28,8 @@ fn random_turns(seed: u32) -> List<Turn> {
     (before, planned, known) = (copy storm.census, copy plans, storm.log.size)
     storm.play_turn(edit plans)
     recorded = storm.log[known..].map(event => event.what)
-    turns.push(Turn { before, after: storm.census, planned, remaining: plans, recorded })
+    named = storm.log[known..].filter_map(event => event.shelter.map(id => (event.what, id)))
+    turns.push(Turn { before, after: storm.census, planned, remaining: plans, recorded, named })
   }
 
   turns
@@ -71,8 +73,23 @@ fn Turn.deed_at(self, stop: Stop, by: VolunteerId) -> Happening? {
   }
 }
 
+fn shelter_on(stop: Stop) -> PlaceId? {
+  match stop {
+    :megaphone(call) => call.shelter
+    :visit(visit) => visit.shelter
+    :escort(offer) => offer.shelter
+    :walk(_) | :wait => none
+  }
+}
+
 // Adds what a volunteer who starts at `here` should do, and returns how many stops that uses up.
-fn Turn.follow_round(self, by: VolunteerId, here: PlaceId, edit deeds: List<Happening>) -> Int {
+fn Turn.follow_round(
+  self,
+  by: VolunteerId,
+  here: PlaceId,
+  edit deeds: List<Happening>,
+  edit named: List<(Happening, PlaceId)>,
+) -> Int {
   for done, stop in @planned[Int(by)] {
     (goal, house): (PlaceId, HouseholdId?) = match stop {
       :megaphone(call) => (call.place, none)
@@ -96,7 +113,11 @@ fn Turn.follow_round(self, by: VolunteerId, here: PlaceId, edit deeds: List<Happ
     } else if stop is not :walk(_) {
       post: Post = if stop is :escort(at) { :escorting(at.household) } else { :at(here) }
       expect @after.post(by) == post
-      if @deed_at(stop, by) is some(deed) { deeds.push(deed) }
+      if @deed_at(stop, by) is some(deed) {
+        deeds.push(deed)
+        if shelter_on(stop) is some(shelter) { named.push((deed, shelter)) }
+      }
+
       return done + 1
     }
   }
@@ -119,14 +140,14 @@ fn minutes_from(post: Post, minutes: Map<PlaceId, Int>) -> Int? {
 
 test "the record has just what the volunteers planned, and were in place to do" (seed: u32) {
   for turn in random_turns(seed) {
-    var deeds = List<Happening>()
+    var deeds = List<Happening>(), named = List<(Happening, PlaceId)>()
     for at, post in turn.before.posts {
       by = VolunteerId(at)
       done = match post {
-        :at(here) => turn.follow_round(by, here, edit deeds)
+        :at(here) => turn.follow_round(by, here, edit deeds, edit named)
         :escorting(id) if turn.is_home(id) => {
           deeds.push(:escort_unused(by, id))
-          turn.follow_round(by, turn.village_of(id), edit deeds)
+          turn.follow_round(by, turn.village_of(id), edit deeds, edit named)
         }
         :escorting(_) | :on_path(_) => 0
       }
@@ -135,6 +156,7 @@ test "the record has just what the volunteers planned, and were in place to do" 
     }
 
     expect turn.recorded.filter(what => what.volunteer() is not none) == deeds
+    expect turn.named == named
   }
 }
 

@@ -7,12 +7,19 @@ import ./exercise { Exercise }
 import ./household { Household, HouseholdId }
 import ./secrecy
 import ./storm_time { hour_of }
-import ./union { Footpath, Union }
+import ./union { Footpath, PlaceId, Union }
 
 pub data Report is Json { hour: Int, events: List<Line> }
 
-// `minute` is within the hour. `kind` is for programs, and `text` is for people.
-pub data Line { minute: Int, kind: Text, household: HouseholdId?, text: Text }
+// `minute` is within the hour. `kind` is for programs, and `text` is for people. Only a stop
+// that gave directions has a `shelter`.
+pub data Line {
+  minute: Int,
+  kind: Text,
+  household: HouseholdId?,
+  shelter: PlaceId? = none,
+  text: Text,
+}
 
 pub fn report(exercise: Exercise, hour: Int) -> Report {
   Report { hour, events: floods(exercise.storm.census.union, hour) + happenings(exercise, hour) }
@@ -34,8 +41,20 @@ fn happenings(exercise: Exercise, hour: Int) -> List<Line> {
 }
 
 fn line(event: Event, exercise: Exercise) -> Line {
-  (kind, text) = describe(event.what, exercise)
-  Line { minute: event.minute % 60, kind, household: event.what.household(), text }
+  (kind, deed) = describe(event.what, exercise)
+  text = if event.shelter is some(shelter) {
+    "{deed} The directions are to {exercise.storm.census.union.place(shelter).name}."
+  } else {
+    deed
+  }
+
+  Line {
+    minute: event.minute % 60,
+    kind,
+    household: event.what.household(),
+    shelter: event.shelter,
+    text,
+  }
 }
 
 // Names repeat from one village to the next.

@@ -1,4 +1,5 @@
-import ./samples { exercise_of, family, megaphone, played }
+import ./rounds { Stop }
+import ./samples { escort, exercise_of, family, frail_family, megaphone, played, visit }
 
 test "a report tells what happened in its own hour" {
   exercise = exercise_of(played([family(0, 1), family(1, 1)], [[megaphone(0)]], 2))
@@ -24,4 +25,24 @@ test "a volunteer who has left the team isn't named" {
   var exercise = exercise_of(played([], [[megaphone(0)]], 1))
   exercise.vacate(0)
   expect report(exercise, 1).events[0].text == "Volunteer 0 calls the warning through Shore."
+}
+
+test "a stop that gives directions says so on its own line, and one that's skipped gives none" {
+  round: List<Stop> = [
+    megaphone(0, 2),
+    visit(0, :warning, 3),
+    visit(1, :relatives, 3),
+    escort(1, 2),
+  ]
+  lines = report(exercise_of(played([family(0, 1), frail_family(1, 6)], [round], 1)), 1).events
+  expect lines.map(line => (line.kind[..], line.shelter)) == [
+    ("megaphone", some(2)),
+    ("left", none),
+    ("not_needed", none),
+    ("had_no_word", some(3)),
+    ("offered_escort", some(2)),
+    ("escort_unused", none),
+    ("sheltered", none),
+  ]
+  expect lines[0].text == "Bo calls the warning through Shore. The directions are to School."
 }

@@ -89,7 +89,7 @@ pub fn take_turns(edit census: Census, edit log: List<Event>, edit plans: [List<
     log[i].minute == census.minute and is_possible(log[i].what, old census.posts, census.parties)
   }
 
-  claim every i in (old log).size..log.size { was_planned(log[i].what, old plans) }
+  claim every i in (old log).size..log.size { was_planned(log[i], old plans) }
   claim every i in (old log).size..log.size {
     forsakes_nobody(log[i].what, old census.posts, census.posts, census.parties)
   }
@@ -107,33 +107,38 @@ pub fn take_turns(edit census: Census, edit log: List<Event>, edit plans: [List<
       forsakes_nobody(log[i].what, old census.posts, census.posts.first_items(at), census.parties)
     }
 
-    minute = census.minute
-    for what in take_turn(edit census, VolunteerId(at), edit plans[at]) {
+    for event in take_turn(edit census, VolunteerId(at), edit plans[at]) {
       invariant if is_truthful(old log, census.parties) { is_truthful(log, census.parties) }
 
-      log.push(Event { minute, what })
+      log.push(event)
     }
   }
 }
 
 // Stops that can't be made are dropped, and cost no time.
-fn take_turn(edit census: Census, id: VolunteerId, edit round: List<Stop>) -> List<Happening> {
+fn take_turn(edit census: Census, id: VolunteerId, edit round: List<Stop>) -> List<Event> {
   claim census.parties == old census.parties
-  claim every what in result {
-    what.volunteer() == id and is_possible(what, old census.posts, census.parties)
+  claim every event in result {
+    event.minute == census.minute
+      and event.what.volunteer() == id
+      and is_possible(event.what, old census.posts, census.parties)
   }
 
-  claim every what in result {
-    forsakes_nobody(what, old census.posts, census.posts.first_items(Int(id)), census.parties)
+  claim every event in result {
+    forsakes_nobody(event.what, old census.posts, census.posts.first_items(Int(id)), census.parties)
   }
 
-  claim every what in result { is_on(what, old round) }
+  claim every event in result { is_on(event, old round) }
   claim is_rest_of(round, old round)
   claim census.posts.size == (old census.posts).size
   claim every at, post in census.posts { at == Int(id) or post == (old census.posts)[at] }
 
-  var done = List<Happening>()
-  if census.end_unused_escort(id) is some(household) { done.push(:escort_unused(id, household)) }
+  minute = census.minute
+  var done = List<Event>()
+  if census.end_unused_escort(id) is some(household) {
+    done.push(Event { minute, what: :escort_unused(id, household) })
+  }
+
   :at(here) = census.post(id) else return done
 
   while not round.is_empty() {
@@ -143,13 +148,16 @@ fn take_turn(edit census: Census, id: VolunteerId, edit round: List<Stop>) -> Li
     stop = round[0]
     place = stop.place(census) else here
     if stop.household() is some(household) and not is_wanted(stop, household, id, census) {
-      done.push(:not_needed(id, household))
+      done.push(Event { minute, what: :not_needed(id, household) })
     } else if place != here {
       if start_walking(edit census, id, here, place) { return done }
-      done.push(:no_way(id, place))
+      done.push(Event { minute, what: :no_way(id, place) })
     } else if stop is not :walk(_) {
       round.remove(0)
-      if make_stop(edit census, id, stop) is some(what) { done.push(what) }
+      if make_stop(edit census, id, stop) is some(what) {
+        done.push(Event { minute, what, shelter: stop.shelter() })
+      }
+
       return done
     }
 

@@ -100,21 +100,29 @@ pub fn invented(seed: u32, village_size: invent.VillageSize, volunteers: Int) ->
 }
 
 // Stops of every kind. They keep to one village at a time, so that the day isn't spent walking.
+// Half of the rounds give no directions.
 pub fn random_round(edit rng: random.Rng, storm: Storm) -> List<Stop> {
   var round = List<Stop>()
+  share_directing = [0.0, 0.0, 0.2, 0.8][rng.below(4)]
   for _ in 0..6 {
     village = PlaceId(rng.below(6))
     here = storm.census.parties.filter(party => party.household.village == village)
     for _ in 0..8 {
       id = here[rng.below(here.size)].household.id
       place = PlaceId(rng.below(storm.census.union.places.size))
+      shelter = if rng.chance(share_directing) {
+        rng.choice(storm.census.union.shelters())
+      } else {
+        none
+      }
+
       stops = [
-        megaphone(village),
-        visit(id),
-        visit(id, :livestock),
-        visit(id, :relatives),
-        escort(id),
-        escort(id),
+        megaphone(village, shelter),
+        visit(id, :warning, shelter),
+        visit(id, :livestock, shelter),
+        visit(id, :relatives, shelter),
+        escort(id, shelter),
+        escort(id, shelter),
       ]
       round.push(if rng.chance(0.05) { walk(place) } else { stops[rng.below(stops.size)] })
     }

@@ -44,7 +44,7 @@ pub fn Storm.add_volunteer(edit self, place: PlaceId) -> VolunteerId {
 pub fn Storm.play_turn(edit self, edit plans: [List<Stop>]) {
   require not @census.is_over(), plans.size == @census.posts.size
 
-  claim every i in (old @log).size..@log.size { witness.was_planned(@log[i].what, old plans) }
+  claim every i in (old @log).size..@log.size { witness.was_planned(@log[i], old plans) }
   claim every i in (old @log).size..@log.size {
     witness.forsakes_nobody(@log[i].what, old @census.posts, @census.posts, @census.parties)
   }

@@ -9,7 +9,7 @@ pub fn play_hour(edit storm: Storm, edit plans: [List<Stop>]) {
   claim rounds.are_rests_of(plans, old plans)
   claim storm.follows(old storm, 60)
   claim every i in (old storm.log).size..storm.log.size {
-    witness.was_planned(storm.log[i].what, old plans)
+    witness.was_planned(storm.log[i], old plans)
   }
 
   for turn in 0..60 / turn_minutes {

@@ -2,7 +2,7 @@
 import ./census { Party, Post }
 import ./events { Event, Happening, VolunteerId }
 import ./household { HouseholdId }
-import ./rounds { Megaphone, Stop, Visit }
+import ./rounds { Escort, Megaphone, Stop, Visit }
 import ./union { PlaceId }
 
 // The volunteer who's named is standing there, any household that they call on is at home, and
@@ -47,17 +47,23 @@ pub spec fn forsakes_nobody(what: Happening, was: [Post], now: [Post], parties: 
   }
 }
 
-// Whatever could change a household's mind was a stop on that volunteer's round.
-pub spec fn was_planned(what: Happening, plans: [List<Stop>]) -> Bool {
-  if what.volunteer() is some(by) { plans.get(Int(by)) is some(round) and is_on(what, round) }
+// Whatever could change a household's mind, or its way, was a stop on that volunteer's round.
+pub spec fn was_planned(event: Event, plans: [List<Stop>]) -> Bool {
+  if event.what.volunteer() is some(by) {
+    plans.get(Int(by)) is some(round) and is_on(event, round)
+  }
 }
 
-pub spec fn is_on(what: Happening, round: [Stop]) -> Bool {
-  match what {
-    :megaphone(_, place) => round.has(:megaphone(Megaphone { place }))
-    :warned(_, household) => round.has(:visit(Visit { household, about: :warning }))
-    :livestock_moved(_, household) => round.has(:visit(Visit { household, about: :livestock }))
-    :told_relatives_left(_, household) => round.has(:visit(Visit { household, about: :relatives }))
-    else => true
+pub spec fn is_on(event: Event, round: [Stop]) -> Bool {
+  shelter = event.shelter
+  match event.what {
+    :megaphone(_, place) => round.has(:megaphone(Megaphone { place, shelter }))
+    :warned(_, household) => round.has(:visit(Visit { household, about: :warning, shelter }))
+    :livestock_moved(_, household) =>
+      round.has(:visit(Visit { household, about: :livestock, shelter }))
+    :told_relatives_left(_, household) | :had_no_word(_, household) =>
+      round.has(:visit(Visit { household, about: :relatives, shelter }))
+    :offered_escort(_, household) => round.has(:escort(Escort { household, shelter }))
+    else => shelter is none
   }
 }
