@@ -54,6 +54,7 @@ pub data HouseholdView {
   is_outlying: Bool,
   livestock: Livestock,
   position: Position,
+  directed_to: PlaceId?,
   learned: Learned?,
 }
 
@@ -136,6 +137,7 @@ fn household_view(party: Party, storm: Storm) -> HouseholdView {
     is_outlying: household.is_outlying,
     livestock: household.livestock,
     position: position_of(party, storm),
+    directed_to: mind.latest_directions(household.id, storm.log)?.shelter,
     learned: learned_of(party, storm),
   }
 }

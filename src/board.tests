@@ -10,6 +10,14 @@ test "the team learns a household's mind only by calling on it" {
   expect seen.households[1].learned is none
 }
 
+test "the board shows the latest directions, and a megaphone's give away nothing of a mind" {
+  households = [family(0, 6), family(1, 6), Household { ..family(2, 6), is_outlying: true }]
+  round: List<Stop> = [visit(0, :warning, 2), megaphone(0, 3), visit(0), megaphone(0)]
+  seen = board("", exercise_of(played(households, [round], 1))).households
+  expect seen.map(each => each.directed_to) == [some(3), some(3), none]
+  expect seen[1].learned is none
+}
+
 test "the board shows water rising an hour before a path floods" {
   (hours, water) = each((0, Water.dry), (1, Water.rising), (2, Water.flooded))
   expect board("", exercise_of(played([], [], hours))).paths[3].water == water

@@ -21,6 +21,7 @@ pub type Happening =
   | turned_away(household: HouseholdId, shelter: PlaceId)
   | sheltered(household: HouseholdId, shelter: PlaceId)
   | stranded(household: HouseholdId, place: PlaceId)
+  | directed(household: HouseholdId, shelter: PlaceId)  // It heard a stop's directions.
 
 // `minute` is the start of the turn in which it happened. If it's a volunteer's stop that gave
 // directions, `shelter` is where to.
@@ -37,7 +38,7 @@ pub fn Event.reaches(self, household: Household) -> Bool {
       village == household.village or is_phoned
     }
     :warned(_, id) | :livestock_moved(_, id) | :told_relatives_left(_, id) => id == household.id
-    :found_flooded(id, _) | :turned_away(id, _) => id == household.id
+    :found_flooded(id, _) | :turned_away(id, _) | :directed(id, _) => id == household.id
     :had_no_word(_, _) | :offered_escort(_, _) | :escort_unused(_, _) => false
     :not_needed(_, _) | :no_way(_, _) | :sheltered(_, _) | :stranded(_, _) => false
   }
@@ -50,6 +51,7 @@ pub fn Happening.volunteer(self) -> VolunteerId? {
     :had_no_word(by, _) | :offered_escort(by, _) | :escort_unused(by, _) => by
     :left(_, _) | :found_flooded(_, _) | :turned_away(_, _) | :sheltered(_, _) | :stranded(_, _) =>
       none
+    :directed(_, _) => none
   }
 }
 
@@ -63,7 +65,8 @@ pub fn Happening.household(self) -> HouseholdId? {
       | :found_flooded(id, _)
       | :turned_away(id, _)
       | :sheltered(id, _)
-      | :stranded(id, _) => id
+      | :stranded(id, _)
+      | :directed(id, _) => id
   }
 }
 

@@ -2,7 +2,7 @@
 import json { Json }
 import ./events { Event }
 import ./household { Household, HouseholdId, Livestock }
-import ./storm_time { flags_in, hour_of }
+import ./storm_time { Minute, flags_in, hour_of }
 import ./union { PathId, PlaceId }
 
 const face_to_face_weight = 2  // What a warning gains by being given at the door.
@@ -15,6 +15,10 @@ table livestock_weight(livestock: Livestock) -> Int {
   :cattle     => 3
 }
 
+// They also tell of every path that's flooded in the hour of `minute`. The water only rises, so
+// the latest directions tell of all the floods that earlier ones did.
+pub data Directions { shelter: PlaceId, minute: Minute }
+
 pub data Mind {
   warning: Int,  // The strongest that it has heard. Hearing one again adds nothing.
   trusted_gone: List<HouseholdId>,
@@ -22,6 +26,7 @@ pub data Mind {
   is_livestock_safe: Bool,
   flooded_paths: List<PathId>,
   full_shelters: List<PlaceId>,
+  directions: Directions?,
 }
 
 pub fn mind_of(household: Household, log: [Event]) -> Mind {
@@ -90,7 +95,18 @@ pub fn mind_of(household: Household, log: [Event]) -> Mind {
     } else {
       none
     }),
+    directions: latest_directions(household.id, known),
   }
+}
+
+pub fn latest_directions(household: HouseholdId, log: [Event]) -> Directions? {
+  for event in reverse log {
+    if event.what is :directed(id, shelter) and id == household {
+      return Directions { shelter, minute: event.minute }
+    }
+  }
+
+  none
 }
 
 spec fn learns_of(household: Household, other: HouseholdId, event: Event) -> Bool {

@@ -24,6 +24,8 @@ fn random_turns(seed: u32) -> List<Turn> {
     plans.push(samples.waits(rng.below(3)) + samples.random_round(edit rng, storm))
   }
 
+  samples.add_criers(edit rng, edit storm, edit plans)
+
   while not storm.census.is_over() {
     (before, planned, known) = (copy storm.census, copy plans, storm.log.size)
     storm.play_turn(edit plans)
@@ -188,6 +190,39 @@ test "the record has only the floods and shelters that a household really met" (
     }
 
     expect recorded.filter(what => what is :sheltered(_, _)) == arrivals
+  }
+}
+
+// The shelter that a household is directed to in this turn, by the stops that were made in it.
+fn Turn.directions_for(self, id: HouseholdId) -> PlaceId? {
+  (was, now) = (@before.party(id), @after.party(id))
+  earshot = match now.whereabouts {
+    :home if not now.household.is_outlying => some(now.household.village)
+    :on_path(leg) if leg.minutes_left == 0 and now != was => some(leg.to)
+    else => none
+  }
+
+  // The lowest rank wins.
+  var ranked = List<((Int, VolunteerId), PlaceId)>()
+  for (deed, shelter) in @named {
+    if deed is :megaphone(by, village) {
+      if earshot == village { ranked.push(((2, by), shelter)) }
+    } else if deed.household() == id {
+      ranked.push(((1, deed.volunteer() else panic("a deed has a doer")), shelter))
+    }
+  }
+
+  ranked.min_by(each => each.0).map(each => each.1)
+}
+
+test "the record has just the directions that each household was in place to hear" (seed: u32) {
+  for turn in random_turns(seed) {
+    heard = turn.after.parties.filter_map(party => {
+      id = party.household.id
+      Happening.directed(id, try turn.directions_for(id))
+    })
+
+    expect turn.recorded.filter(what => what is :directed(_, _)) == heard
   }
 }
 

@@ -35,9 +35,12 @@ fn flood_lines(path: Footpath, hour: Int) -> List<Line> {
 }
 
 fn happenings(exercise: Exercise, hour: Int) -> List<Line> {
-  exercise.storm.log
-    .filter(event => hour_of(event.minute) == hour)
-    .map(event => line(event, exercise))
+  exercise.storm.log.filter(event => is_reported(event, hour)).map(event => line(event, exercise))
+}
+
+// Directions are told on the line of the stop that gave them, and the board shows who heard them.
+fn is_reported(event: Event, hour: Int) -> Bool {
+  hour_of(event.minute) == hour and event.what is not :directed(_, _)
 }
 
 fn line(event: Event, exercise: Exercise) -> Line {
@@ -92,5 +95,6 @@ fn describe(what: Happening, exercise: Exercise) -> (Text, Text) {
     :sheltered(_, shelter) => ("sheltered", "{house} is safe in {union.place(shelter).name}.")
     :stranded(_, place) =>
       ("stranded", "{house} is stranded on the path, at {union.place(place).name}.")
+    :directed(_, _) => panic("hearing directions has no line of its own")
   }
 }

@@ -131,6 +131,22 @@ pub fn random_round(edit rng: random.Rng, storm: Storm) -> List<Stop> {
   round.filter(stop => stop.mistake(storm.census) is none)
 }
 
+// Random rounds seldom meet a household on its way. So this may add volunteers who stand in a
+// village all day, and call directions in about half of the turns.
+pub fn add_criers(edit rng: random.Rng, edit storm: Storm, edit plans: List<List<Stop>>) {
+  shelters = storm.census.union.shelters()
+  for _ in 0..[0, 0, 2, 6][rng.below(4)] {
+    village = PlaceId(rng.below(6))
+    _ = storm.add_volunteer(village)
+    var round = waits(rng.below(40))
+    while round.size < 48 {
+      round.push(if rng.chance(0.5) { megaphone(village, rng.choice(shelters)) } else { :wait })
+    }
+
+    plans.push(round)
+  }
+}
+
 // Wraps a storm in an exercise, in which every volunteer is called Bo.
 pub fn exercise_of(take storm: Storm) -> Exercise {
   seats = storm.census.posts.map(_ => some(Seat { member: "bo", name: "Bo" }))

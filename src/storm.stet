@@ -1,6 +1,7 @@
 // The storm so far: where everyone is, and all that has happened.
 import server/store
 import ./census { Census }
+import ./directions
 import ./events { Event, VolunteerId }
 import ./household { Household }
 import ./journeys
@@ -56,6 +57,7 @@ pub fn Storm.play_turn(edit self, edit plans: [List<Stop>]) {
   rounds.take_turns(edit @census, edit @log, edit plans)
   @census.walk()
   journeys.arrive(edit @census, edit @log)
+  directions.give(@census, edit @log)
   @census.end_turn()
 }
 

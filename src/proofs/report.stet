@@ -8,7 +8,7 @@ pub proof fn reports_agree(one: Exercise, other: Exercise, hour: Int) {
   claim report(one, hour) == report(other, hour)
 
   floods_agree(one.storm.census.union.paths, other.storm.census.union.paths, hour)
-  events = one.storm.log.filter(event => hour_of(event.minute) == hour)
+  events = one.storm.log.filter(event => is_reported(event, hour))
   prove every at, event in events { happenings(one, hour)[at] == happenings(other, hour)[at] } by {
     lines_agree(event, one, other)
   }

@@ -1,0 +1,42 @@
+// Works out which households hear the directions that volunteers give in a turn.
+import ./census { Census, Party }
+import ./events { Event }
+import ./household { HouseholdId }
+import ./journeys
+import ./union { PlaceId }
+
+// This comes after everyone has walked. A household that's within earshot of several stops keeps
+// the directions of just one, so only those are recorded.
+pub fn give(census: Census, edit log: List<Event>) {
+  minute = census.minute
+  given = log.filter(event => event.minute == minute and event.shelter is not none)
+  if given.is_empty() { return }
+
+  for party in census.parties {
+    shelter = heard_by(party, given, log) else continue
+    log.push(Event { minute, what: :directed(party.household.id, shelter) })
+  }
+}
+
+// `given` has one turn's stops, in the order in which their volunteers joined.
+fn heard_by(party: Party, given: [Event], log: [Event]) -> PlaceId? {
+  household = party.household
+  match party.whereabouts {
+    :home if household.is_outlying => told_at_door(household.id, given)
+    :home => told_at_door(household.id, given) else called_in(household.village, given)
+    :on_path(leg) => {
+      // Only a stranded household stands at the end of a path for longer than a turn.
+      has_just_arrived = leg.minutes_left == 0 and not journeys.is_stranded(log, household.id)
+      if has_just_arrived { called_in(leg.to, given) } else { none }
+    }
+    :in_shelter(_) => none
+  }
+}
+
+fn told_at_door(id: HouseholdId, given: [Event]) -> PlaceId? {
+  given.first_where(event => event.what.visited() == id)?.shelter
+}
+
+fn called_in(village: PlaceId, given: [Event]) -> PlaceId? {
+  given.first_where(event => event.what is :megaphone(_, place) and place == village)?.shelter
+}
