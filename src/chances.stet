@@ -48,7 +48,7 @@ fn gets_in(household: Household, union: Union, closings: Closings, start: Minute
   var here = household.village, minute = start
   var full = List<PlaceId>(), flooded = List<PathId>()
   loop {
-    path = union.path(journeys.chosen_path(union, here, full, flooded) else return false)
+    path = union.path(journeys.chosen_path(union, here, full, flooded, none) else return false)
     if path.is_flooded(hour_of(minute)) {
       flooded.push(path.id)
       continue

@@ -2,7 +2,8 @@
 import ./census { Census, Party }
 import ./events { Event }
 import ./household { HouseholdId }
-import ./mind { is_persuaded, mind_of }
+import ./mind { Directions, is_persuaded, mind_of }
+import ./storm_time { hour_of }
 import ./union { PathId, PlaceId, Union }
 
 // Every household that wants to go, and is standing at a place, takes a path.
@@ -25,13 +26,24 @@ pub fn set_out(edit census: Census, edit log: List<Event>) {
   }
 }
 
-// A household heads for the nearest shelter that it hasn't found full, by paths that it hasn't
-// found flooded. Returns none if it knows of no such way.
-pub fn chosen_path(union: Union, here: PlaceId, full: [PlaceId], flooded: [PathId]) -> PathId? {
-  union.next_path(here, union.shelters().filter(shelter => not full.has(shelter)), flooded)
+// A household heads for the shelter that it's directed to, or else the nearest. It leaves out the
+// shelters that it has found full, and the paths that it has found flooded or been told are.
+// Returns none if it knows of no way.
+pub fn chosen_path(
+  union: Union,
+  here: PlaceId,
+  full: [PlaceId],
+  flooded: [PathId],
+  directions: Directions?,
+) -> PathId? {
+  hopes = union.shelters().filter(shelter => not full.has(shelter))
+  told = directions else return union.next_path(here, hopes, flooded)
+  avoid = flooded + union.flooded(hour_of(told.minute))
+  directed = hopes.filter(shelter => shelter == told.shelter)
+  union.next_path(here, directed, avoid) else union.next_path(here, hopes, avoid)
 }
 
-// A household learns that a path has flooded only by trying it.
+// Apart from directions, a household learns that a path has flooded only by trying it.
 fn take_path(edit census: Census, edit log: List<Event>, id: HouseholdId) {
   claim census.parties.size == (old census.parties).size
   claim every at, party in census.parties {
@@ -47,7 +59,9 @@ fn take_path(edit census: Census, edit log: List<Event>, id: HouseholdId) {
   (minute, is_home) = (census.minute, party.whereabouts is :home)
   loop {
     known = mind_of(party.household, log)
-    path = chosen_path(census.union, here, known.full_shelters, known.flooded_paths) else {
+    path = chosen_path(
+      census.union, here, known.full_shelters, known.flooded_paths, known.directions,
+    ) else {
       if not is_home { log.push(Event { minute, what: :stranded(id, here) }) }
       return
     }

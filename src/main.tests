@@ -266,6 +266,31 @@ test "a round shows its stops' shelters, and stands when one with bad directions
   })
 }
 
+test "directions outlast a crash, and show in the report and on the board" with scenarios {
+  with_server(() => {
+    (ann, bo, exercise) = seeded_team(3)
+    expect plan(bo, exercise, 1, `{"do":"walk","place":2}`).status() == 204
+    for hour in 1..=2 { expect play(ann, exercise, hour).status() == 200 }
+    expect not bo.get(exercise).contains("directed_to")
+    expect plan(bo, exercise, 3, `{"do":"megaphone","place":2,"shelter":7}`).status() == 204
+
+    kill()
+    start([])
+    report = play(ann, exercise, 3)
+    expect report.json_at("events.0")
+      == `{"minute":0,"kind":"megaphone","shelter":7,"text":"bo calls the warning through `
+        + `Keoratali. The directions are to Hatkhola Shelter."}`
+    expect report.body.count(`"shelter":`) == 1
+
+    kill()
+    start([])
+    expect bo.get("{exercise}/hours/3").body == report.body
+    board = bo.get(exercise)
+    expect board.json_at("households.6.position") == `{"is":"in_shelter","place":7}`
+    expect board.int_at("households.8.directed_to") == 7
+  })
+}
+
 test "an hour is played once, and a round that races it is either played or refused"
     with scenarios {
   with_server(() => {

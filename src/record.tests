@@ -226,12 +226,17 @@ test "the record has just the directions that each household was in place to hea
   }
 }
 
-// The paths that a household hasn't found flooded, and the shelters that haven't turned it away.
-data Hopes { paths: List<Footpath>, shelters: List<PlaceId> }
+// The paths that a household doesn't know are flooded, and the shelters that haven't turned it
+// away.
+data Hopes { paths: List<Footpath>, shelters: List<PlaceId>, directed_to: PlaceId? = none }
 
 // The paths that begin a quickest way to shelter, as far as the household knows.
 fn Hopes.best_paths(self, here: PlaceId) -> List<Footpath> {
-  minutes = minutes_to(@shelters, @paths)
+  var minutes = minutes_to(@shelters, @paths)
+  if @directed_to is some(goal) and @shelters.has(goal) and minutes_to([goal], @paths).has(here) {
+    minutes = minutes_to([goal], @paths)
+  }
+
   whole = minutes.get(here) else return []
   @paths.filter(path => {
     there = if path.ends.0 == here { path.ends.1 } else { path.ends.0 }
@@ -270,6 +275,10 @@ fn Turn.follow_household(self, id: HouseholdId, edit hopes: Hopes) {
   }
 
   if @recorded.has(:turned_away(id, there)) { hopes.shelters.retain(shelter => shelter != there) }
+  if @directions_for(id) is some(shelter) {
+    hopes.directed_to = shelter
+    hopes.paths.retain(path => @is_dry(path))
+  }
 }
 
 test "a household keeps walking, at its own pace, by the quickest way that it knows of" (

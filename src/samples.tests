@@ -1,5 +1,6 @@
 // Small, hand-made pieces for the other tests.
 import random
+import ./events { VolunteerId }
 import ./exercise { Exercise, Seat }
 import ./household { Doubt, Household, HouseholdId }
 import ./invent
@@ -156,11 +157,18 @@ pub fn exercise_of(take storm: Storm) -> Exercise {
 // A workshop with three households a village and one volunteer, played to landfall. `rounds` has
 // the hours in which they plan a round.
 pub fn workshop(seed: u32, rounds: [(Int, List<Stop>)]) -> Exercise {
+  team_workshop(seed, [copy rounds])
+}
+
+// The same, with each volunteer's rounds, in the order in which they join.
+pub fn team_workshop(seed: u32, team: [List<(Int, List<Stop>)>]) -> Exercise {
   var exercise = Exercise("Drill", "ann", "code", seed, 3, :workshop)
-  volunteer = exercise.enroll("bo", "Bo")
+  for at in 0..team.size { _ = exercise.enroll("bo{at}", "Bo") }
   for hour in 1..=8 {
-    for (planned_in, round) in rounds {
-      if planned_in == hour { exercise.plan(volunteer, round) }
+    for at, rounds in team {
+      for (planned_in, round) in rounds {
+        if planned_in == hour { exercise.plan(VolunteerId(at), round) }
+      }
     }
 
     exercise.play_by_hand(hour, Moment.epoch())
