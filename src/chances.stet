@@ -1,6 +1,9 @@
 // Works out how late a household that stayed could have set out, and still reached shelter.
+import ./directions
+import ./events { Event }
 import ./household { Household }
 import ./journeys
+import ./mind { Directions }
 import ./storm { Storm }
 import ./storm_time { Minute, hour_of, landfall, turn_minutes }
 import ./union { PathId, PlaceId, Union }
@@ -8,13 +11,17 @@ import ./union { PathId, PlaceId, Union }
 // For each shelter that ever lacked room for a household, the first turn that ended that way.
 type Closings = Map<PlaceId, Minute>
 
+// For each turn, the stops that gave directions in it.
+type Given = Map<Minute, List<Event>>
+
 // The last turn in which the household could have set out and been let into a shelter by landfall,
 // with everyone else doing as they really did. If there's none, every shelter is taken to have
-// room.
+// room, and the household to hear no directions.
 pub fn last_chance(household: Household, storm: Storm) -> Minute {
   union = storm.census.union
-  if latest_start(household, union, closings_for(household, storm)) is some(start) { return start }
-  latest_start(household, union, Closings()) else panic("the floods leave every village time to go")
+  latest_start(household, union, closings_for(household, storm), storm.log)
+    else latest_start(household, union, Closings(), [])
+    else panic("the floods leave every village time to go")
 }
 
 fn closings_for(household: Household, storm: Storm) -> Closings {
@@ -33,35 +40,50 @@ fn closings_for(household: Household, storm: Storm) -> Closings {
   closings
 }
 
-// The storm's first turn is left out, because a remedy has to come in the turn before.
-fn latest_start(household: Household, union: Union, closings: Closings) -> Minute? {
+// The storm's first turn is left out, because a remedy has to come in the turn before. Any
+// directions come from `log`.
+fn latest_start(household: Household, union: Union, closings: Closings, log: [Event]) -> Minute? {
+  known = log.filter(event => event.reaches(household))
+  given = log.filter(event => event.shelter is not none).group_by(event => event.minute)
   for turn in reverse 1..landfall / turn_minutes {
-    if gets_in(household, union, closings, turn * turn_minutes) { return turn * turn_minutes }
+    start = turn * turn_minutes
+    heard = mind.latest_directions(household.id, known.filter(event => event.minute < start))
+    if shelter_reached(household, union, closings, given, start, heard) is not none { return start }
   }
 
   none
 }
 
-// Follows the household from its door, with an escort if it needs one. As in the storm, it learns
-// of floods and full shelters only by meeting them.
-fn gets_in(household: Household, union: Union, closings: Closings, start: Minute) -> Bool {
-  var here = household.village, minute = start
+// Follows the household from its door, with an escort if it needs one, to the shelter that lets it
+// in. As in the storm, it learns only from directions, and from the floods and shelters that it
+// meets.
+fn shelter_reached(
+  household: Household,
+  union: Union,
+  closings: Closings,
+  given: Given,
+  start: Minute,
+  heard_at_home: Directions?,
+) -> PlaceId? {
+  var here = household.village, minute = start, heard = heard_at_home
   var full = List<PlaceId>(), flooded = List<PathId>()
   loop {
-    path = union.path(journeys.chosen_path(union, here, full, flooded, none) else return false)
+    path = union.path(try journeys.chosen_path(union, here, full, flooded, heard))
     if path.is_flooded(hour_of(minute)) {
       flooded.push(path.id)
       continue
     }
 
-    minute = Minute.of(minute + (path.minutes * household.slowness()).round_up(turn_minutes))
-      else return false
+    minute = try Minute.of(minute + (path.minutes * household.slowness()).round_up(turn_minutes))
     here = path.other_end(here)
+    arrival_turn = minute - turn_minutes
     if union.place(here).is_shelter() {
-      arrival_turn = minute - turn_minutes
       is_full = closings.get(here) is some(closing) and closing <= arrival_turn
-      if not is_full { return true }
+      if not is_full { return here }
       full.push(here)
+    } else if given.get(arrival_turn) is some(stops)
+        and directions.called_in(here, stops) is some(shelter) {
+      heard = Directions { shelter, minute: arrival_turn }
     }
   }
 }

@@ -1,7 +1,6 @@
 import random
 import ./census { Census }
 import ./debrief
-import ./events { Event }
 import ./invent
 import ./rounds { Stop }
 import ./samples { family, megaphone, small_union, waits }
@@ -35,6 +34,18 @@ test "floods still count where every shelter is taken to have room" {
   expect last_chance(stayer, one_shelter_storm(stayer, 0)) == 110
 }
 
+test "where no turn works, the household is taken to have heard no directions" {
+  // The Madrasa is 30 minutes from Market, and the School is 10. The School is too small.
+  (capacity, last) = each((4, 470), (5, 450))
+  stayer = Household { ..family(0, 6), village: 1, residents: 5 }
+  var union = small_union(), plans: List<List<Stop>> = [[megaphone(1, 3)]]
+  union.places[3].capacity = u16(capacity)
+  var storm = Storm(union, [stayer])
+  _ = storm.add_volunteer(1)
+  for _ in 0..8 { play_hour(edit storm, edit plans) }
+  expect last_chance(stayer, storm) == last
+}
+
 // The rest checks the debrief by sending each household out alone, moved by the storm's own code,
 // while the shelters fill as they really did. `ends` has everyone's whereabouts as each turn ended.
 data History { storm: Storm, ends: List<Census> }
@@ -54,6 +65,7 @@ fn random_history(seed: u32) -> History {
     plans.push(samples.random_round(edit rng, storm))
   }
 
+  samples.add_criers(edit rng, edit storm, edit plans)
   while not storm.census.is_over() {
     storm.play_turn(edit plans)
     ends.push(storm.census)
@@ -71,24 +83,48 @@ fn alone(household: Household, union: Union, minute: Int) -> Census {
   census
 }
 
-fn History.gets_in(self, household: Household, start: Int, is_room_assumed: Bool) -> Bool {
+// Returns the shelter that lets it in. It has `heard` some directions at home, and `calls` has the
+// megaphones that it may pass.
+fn History.send_out(
+  self,
+  household: Household,
+  start: Int,
+  heard: [Event],
+  calls: [Event],
+  is_room_assumed: Bool,
+) -> PlaceId? {
   union = @storm.census.union
   var census = alone(household, union, start)
-  var log: List<Event> = [Event { minute: 0, what: :warned(0, 0) }]
+  var log = [Event { minute: 0, what: :warned(0, 0) }] + heard
   for real in @ends[start / 10..] {
     journeys.set_out(edit census, edit log)
-    if census.party(0).whereabouts is :home or journeys.is_stranded(log, 0) { return false }
+    if census.party(0).whereabouts is :home or journeys.is_stranded(log, 0) { return none }
+    log += calls.filter(call => call.minute == census.minute)
     census.walk()
     if census.party(0).standing_at() is some(here) and union.place(here).is_shelter() {
       has_room = real.occupancy(here) + household.residents <= union.place(here).capacity
-      if has_room or is_room_assumed { return true }
+      if has_room or is_room_assumed { return here }
       log.push(Event { minute: census.minute, what: :turned_away(0, here) })
     }
 
+    directions.give(census, edit log)
     census.end_turn()
   }
 
-  false
+  none
+}
+
+// Where room is assumed, the household hears no directions.
+fn History.gets_in(self, household: Household, start: Int, is_room_assumed: Bool) -> Bool {
+  if is_room_assumed { return @send_out(household, start, [], [], true) is not none }
+  heard = @storm.log.filter_map(event => match event.what {
+    :directed(id, shelter) if id == household.id and event.minute < start =>
+      some(Event { minute: event.minute, what: :directed(0, shelter) })
+    else => none
+  })
+
+  calls = @storm.log.filter(event => event.what is :megaphone(_, _))
+  @send_out(household, start, heard, calls, false) is not none
 }
 
 fn History.last_way_in(self, household: Household, is_room_assumed: Bool) -> Int? {

@@ -103,6 +103,23 @@ test "those who really came in the same turn get the room, and a lesson has its 
     == ["a warning at the door at 2 flags, and an escort for an elderly grandmother"]
 }
 
+test "a last chance leaves time to follow the directions that were heard at home" {
+  told = debrief(workshop(4, [(1, [visit(12, :warning, 8)])]))
+  expect told.about(12).last_chance == at(8, 30) and told.about(13).last_chance == at(8, 50)
+}
+
+test "a last chance allows for a megaphone that would send the household too far on its way" {
+  (shelter, last): (PlaceId?, Time) = each((some(8), at(7, 40)), (none, at(7, 50)))
+  told = debrief(workshop(4, [(8, waits(2) + [megaphone(4, shelter)])]))
+  expect told.about(8).last_chance == last
+}
+
+test "directions in the turn of a last chance come too late to spoil it" {
+  (turns, last) = each((5, at(8, 50)), (4, at(8, 40)))
+  told = debrief(workshop(4, [(8, waits(turns) + [visit(12, :warning, 8)])]))
+  expect told.about(12).last_chance == last
+}
+
 test "a household that's first warned after its last chance was warned too late" {
   told = debrief(workshop(4, [(1, [walk(1)]), (5, [visit(3)])]))
   expect told.about(3).reason == :warned_too_late

@@ -37,6 +37,7 @@ fn told_at_door(id: HouseholdId, given: [Event]) -> PlaceId? {
   given.first_where(event => event.what.visited() == id)?.shelter
 }
 
-fn called_in(village: PlaceId, given: [Event]) -> PlaceId? {
+// `given` has the stops that gave directions in one turn.
+pub fn called_in(village: PlaceId, given: [Event]) -> PlaceId? {
   given.first_where(event => event.what is :megaphone(_, place) and place == village)?.shelter
 }
