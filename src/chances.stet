@@ -1,4 +1,5 @@
-// Works out how late a household that stayed could have set out, and still reached shelter.
+// Works out how late a household that stayed could have set out, and still reached shelter, and
+// where one that was caught on a path could have been sent instead.
 import ./directions
 import ./events { Event }
 import ./household { Household }
@@ -22,6 +23,17 @@ pub fn last_chance(household: Household, storm: Storm) -> Minute {
   latest_start(household, union, closings_for(household, storm), storm.log)
     else latest_start(household, union, Closings(), [])
     else panic("the floods leave every village time to go")
+}
+
+// The shelters that would have let the household in by landfall, had it been directed there in the
+// turn before it left, and heard no other directions.
+pub fn would_have_reached(household: Household, storm: Storm, left_at: Minute) -> List<PlaceId> {
+  union = storm.census.union
+  closings = closings_for(household, storm)
+  union.shelters().filter(shelter => {
+    told = Directions { shelter, minute: left_at - turn_minutes }
+    shelter_reached(household, union, closings, Given(), left_at, told) == shelter
+  })
 }
 
 fn closings_for(household: Household, storm: Storm) -> Closings {

@@ -152,6 +152,22 @@ test "a household that set out at its last chance would be let in, and no later 
   }
 }
 
+test "a household on a path would have reached just the shelters that the debrief lists" (
+  seed: u32,
+) {
+  history = random_history(seed)
+  for told in debrief.debrief(samples.exercise_of(history.storm)).on_path {
+    household = history.storm.census.party(told.household.id).household
+    start = (history.ends.find_where(end => end.party(household.id).whereabouts is not :home)
+        else panic("it left"))
+      * 10
+    expect told.would_have_reached == [6, 7, 8].map(id => PlaceId(id)).filter(shelter => {
+      at_door = Event { minute: start - 10, what: :directed(0, shelter) }
+      history.send_out(household, start, [at_door], [], is_room_assumed: false) == shelter
+    })
+  }
+}
+
 test "a lesson names the flags that fly in the turn in which its warning would come" (seed: u32) {
   for told in debrief.debrief(samples.exercise_of(random_history(seed).storm)).stayed {
     given = minute_of(told.last_chance) - 10

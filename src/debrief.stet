@@ -34,13 +34,16 @@ pub data Departure { at: Time, weighing: Weighing, followed: List<HouseholdId> }
 
 pub data Sheltered { household: Who, left: Departure, shelter: PlaceId }
 
-// A household that isn't stranded was still walking at landfall.
+// A household that isn't stranded was still walking at landfall. `would_have_reached` has the
+// shelters that would have let it in, had it been directed there as it left.
 pub data Caught {
   household: Who,
   left: Departure,
   leg: Leg,
   is_stranded: Bool,
   turned_away_from: List<PlaceId>,
+  directed_to: PlaceId?,
+  would_have_reached: List<PlaceId>,
 }
 
 pub type Reason = never_warned | warned_too_late | not_persuaded | persuaded_too_late | no_escort
@@ -116,24 +119,28 @@ fn who(household: Household, storm: Storm) -> Who {
 
 fn time_of(minute: Minute) -> Time { Time { hour: hour_of(minute), minute: minute % 60 } }
 
-fn departure(household: Household, storm: Storm) -> Departure {
+fn left_at(household: Household, storm: Storm) -> Minute {
   left = storm.log.first_where(event => event.what == :left(household.id, household.village))
     else panic("every departure is logged")
-  known = mind_of(household, known_before(household, storm.log, left.minute))
-  Departure {
-    at: time_of(left.minute),
-    weighing: known.weigh(household),
-    followed: known.trusted_gone,
-  }
+  left.minute
+}
+
+fn departure(household: Household, storm: Storm) -> Departure {
+  minute = left_at(household, storm)
+  known = mind_of(household, known_before(household, storm.log, minute))
+  Departure { at: time_of(minute), weighing: known.weigh(household), followed: known.trusted_gone }
 }
 
 fn caught(household: Household, leg: Leg, storm: Storm) -> Caught {
+  known = mind_of(household, storm.log)
   Caught {
     household: who(household, storm),
     left: departure(household, storm),
     leg,
     is_stranded: journeys.is_stranded(storm.log, household.id),
-    turned_away_from: mind_of(household, storm.log).full_shelters,
+    turned_away_from: known.full_shelters,
+    directed_to: known.directions?.shelter,
+    would_have_reached: chances.would_have_reached(household, storm, left_at(household, storm)),
   }
 }
 

@@ -133,8 +133,35 @@ test "a warning in the turn of the last chance is too late, and one in the turn 
   expect told.reason == reason and told.weighing.warning == warning
 }
 
+test "the debrief says where a stranded household was sent, and where it could have been" {
+  told = debrief(workshop(5, [
+    (1, [walk(0)]),
+    (3, visits(0, 2) + [walk(2)]),
+    (5, [visit(7), visit(6), escort(6, 6)]),
+  ]))
+  stranded = told.on_path.first_where(each => each.household.id == 6) else panic("it's stranded")
+  expect stranded.directed_to == 6 and stranded.would_have_reached == [7, 8]
+}
+
+test "directions would have saved a stranded household only if there was still a way" {
+  (seed, hour, place, shelters): (u32, Int, PlaceId, List<PlaceId>) =
+    each((40, 4, 1, [7, 8]), (4, 5, 3, []))
+  told = debrief(workshop(seed, [(1, [walk(0)]), (hour, waits(4) + [megaphone(0)])]))
+  expect told.on_path.map(each => each.household.id) == [0, 1]
+  for stranded in told.on_path {
+    expect stranded.is_stranded and stranded.leg.to == place and stranded.directed_to is none
+    expect stranded.would_have_reached == shelters
+  }
+}
+
 test "the debrief counts what each volunteer did" {
-  round: List<Stop> = [megaphone(0), escort(1), visit(1), escort(0)]
+  shelter: PlaceId? = each(none, some(3))
+  round: List<Stop> = [
+    megaphone(0, shelter),
+    escort(1, shelter),
+    visit(1, :warning, shelter),
+    escort(0, shelter),
+  ]
   [effort] =
     debrief_of([frail_family(0, 1), frail_family(1, 6)], round).volunteers else panic("there's one")
   expect effort

@@ -291,6 +291,25 @@ test "directions outlast a crash, and show in the report and on the board" with 
   })
 }
 
+test "the debrief lists the shelters that a stranded household would have reached" with scenarios {
+  with_server(() => {
+    (ann, bo, exercise) = seeded_team(40)
+    call = `{"do":"wait"},`.repeat(4) + `{"do":"megaphone","place":0}`
+    for hour in 1..=8 {
+      if hour == 1 {
+        expect plan(bo, exercise, 1, `{"do":"walk","place":0}`).status() == 204
+      }
+
+      if hour == 4 { expect plan(bo, exercise, 4, call).status() == 204 }
+      expect play(ann, exercise, hour).status() == 200
+    }
+
+    debrief = ann.get("{exercise}/debrief")
+    expect debrief.json_at("on_path.0.would_have_reached") == "[7,8]"
+    expect not debrief.contains("directed_to")
+  })
+}
+
 test "an hour is played once, and a round that races it is either played or refused"
     with scenarios {
   with_server(() => {
