@@ -55,11 +55,11 @@ fn closings_for(household: Household, storm: Storm) -> Closings {
 // The storm's first turn is left out, because a remedy has to come in the turn before. Any
 // directions come from `log`.
 fn latest_start(household: Household, union: Union, closings: Closings, log: [Event]) -> Minute? {
-  known = log.filter(event => event.reaches(household))
+  told = log.filter(event => event.what is :directed(id, _) and id == household.id)
   given = log.filter(event => event.shelter is not none).group_by(event => event.minute)
   for turn in reverse 1..landfall / turn_minutes {
     start = turn * turn_minutes
-    heard = mind.latest_directions(household.id, known.filter(event => event.minute < start))
+    heard = mind.latest_directions(household.id, told.filter(event => event.minute < start))
     if shelter_reached(household, union, closings, given, start, heard) is not none { return start }
   }
 
