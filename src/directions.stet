@@ -4,10 +4,18 @@ import ./events { Event }
 import ./household { HouseholdId }
 import ./journeys
 import ./union { PlaceId }
+import ./witness
 
 // This comes after everyone has walked. A household that's within earshot of several stops keeps
 // the directions of just one, so only those are recorded.
 pub fn give(census: Census, edit log: List<Event>) {
+  claim (old log).is_prefix_of(log)
+  claim every i in (old log).size..log.size {
+    log[i].minute == census.minute and log[i].what is :directed(_, _)
+  }
+
+  claim every i in (old log).size..log.size { witness.could_be_heard(log[i], log, census.parties) }
+
   minute = census.minute
   given = log.filter(event => event.minute == minute and event.shelter is not none)
   if given.is_empty() { return }

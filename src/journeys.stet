@@ -130,9 +130,12 @@ pub spec fn is_truthful(log: [Event], parties: [Party]) -> Bool {
   }
 }
 
-// The log has only grown, by events of this turn that no volunteer had a part in.
+// The log has only grown, by events of this turn that no volunteer had a part in, even by giving
+// directions.
 pub spec fn adds_only_journeys(was: [Event], now: [Event], minute: Int) -> Bool {
   was.is_prefix_of(now) and every i in was.size..now.size {
-    now[i].minute == minute and now[i].what.volunteer() is none
+    now[i].minute == minute
+      and now[i].what.volunteer() is none
+      and now[i].what is not :directed(_, _)
   }
 }

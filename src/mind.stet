@@ -52,6 +52,13 @@ pub fn mind_of(household: Household, log: [Event]) -> Mind {
     }
   }
 
+  // It has only directions that it heard itself.
+  claim if result.directions is some(told) {
+    any event in log {
+      event.what == :directed(household.id, told.shelter) and event.minute == told.minute
+    }
+  }
+
   // Nothing that reaches it is missed.
   claim result.warning >= 0
   claim every event in log {
@@ -121,6 +128,21 @@ pub proof fn the_rest_is_unknown(household: Household, one: [Event], other: [Eve
     == other.filter(event => event.reaches(household))
 
   claim mind_of(household, one) == mind_of(household, other)
+}
+
+// Two storms that differ only in directions give a household the same reasons to leave.
+pub proof fn directions_persuade_nobody(household: Household, one: [Event], other: [Event]) {
+  require has_the_rest_of(one, other), has_the_rest_of(other, one)
+
+  claim mind_of(household, one).weigh(household) == mind_of(household, other).weigh(household)
+}
+
+// All that happens in `other` happens in `one` too, apart from giving and hearing directions.
+spec fn has_the_rest_of(one: [Event], other: [Event]) -> Bool {
+  every event in other {
+    event.what is :directed(_, _)
+      or any twin in one { twin.minute == event.minute and twin.what == event.what }
+  }
 }
 
 fn warning_in(event: Event) -> Int {

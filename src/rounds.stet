@@ -89,6 +89,7 @@ pub fn take_turns(edit census: Census, edit log: List<Event>, edit plans: [List<
     log[i].minute == census.minute and is_possible(log[i].what, old census.posts, census.parties)
   }
 
+  claim every i in (old log).size..log.size { log[i].what is not :directed(_, _) }
   claim every i in (old log).size..log.size { was_planned(log[i], old plans) }
   claim every i in (old log).size..log.size {
     forsakes_nobody(log[i].what, old census.posts, census.posts, census.parties)

@@ -28,6 +28,11 @@ pub type Storm { pub readonly census: Census, pub readonly log: List<Event> = []
     }
   }
 
+  // Nor of directions, unless they were given in that turn, at its door or within its earshot.
+  claim every method {
+    every i in (old @log).size..@log.size { witness.could_be_heard(@log[i], @log, @census.parties) }
+  }
+
   // What has happened is never rewritten.
   claim every method { (old @log).is_prefix_of(@log) }
 

@@ -67,3 +67,32 @@ pub spec fn is_on(event: Event, round: [Stop]) -> Bool {
     else => shelter is none
   }
 }
+
+// A household hears only directions that a stop gave in that turn, and that could reach it.
+// `parties` is where everyone is as the turn ends.
+pub spec fn could_be_heard(event: Event, log: [Event], parties: [Party]) -> Bool {
+  :directed(id, shelter) = event.what else return true
+  any party in parties {
+    party.household.id == id and any stop in log {
+      stop.minute == event.minute and stop.shelter == shelter and carries_to(stop.what, party, log)
+    }
+  }
+}
+
+pub spec fn carries_to(what: Happening, party: Party, log: [Event]) -> Bool {
+  household = party.household
+  match what {
+    :megaphone(_, village) => match party.whereabouts {
+      :home => village == household.village and not household.is_outlying
+      :on_path(leg) => leg.to == village
+        and leg.minutes_left == 0
+        and every event in log { not (event.what is :stranded(id, _) and id == household.id) }
+      :in_shelter(_) => false
+    }
+    :warned(_, id) | :livestock_moved(_, id) | :told_relatives_left(_, id) =>
+      id == household.id and party.whereabouts is :home
+    :had_no_word(_, id) | :offered_escort(_, id) | :escort_unused(_, id) =>
+      id == household.id and party.whereabouts is :home
+    else => false
+  }
+}
