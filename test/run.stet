@@ -14,6 +14,8 @@ data Headcount is Json { at_home: Int, on_path: Int, in_shelter: Int }
 data Counted is Json { residents: Headcount }
 
 const volunteer_count = 50
+const village_count = 6
+const shelter_count = 3
 const household_count = 120
 const stops_per_round = 30
 const exercise_count = 200
@@ -49,23 +51,42 @@ fn round_for(volunteer: Int) -> Text {
   `{"stops":[` + stops.join(",") + "]}"
 }
 
+// Megaphones in every village direct most homes in every turn, which is the most that can be heard.
+fn directing_round_for(volunteer: Int) -> Text {
+  stops = List.filled_by(stops_per_round, stop => {
+    shelter = village_count + (volunteer + stop) % shelter_count
+    if volunteer % 2 == 0 {
+      json.object()
+        .put("do", "megaphone")
+        .put("place", volunteer / 2 % village_count)
+        .put("shelter", shelter)
+        .finish()
+    } else {
+      json.object()
+        .put("do", "visit")
+        .put("household", (volunteer * 7 + stop) % household_count)
+        .put("shelter", shelter)
+        .finish()
+    }
+  })
+
+  `{"stops":[` + stops.join(",") + "]}"
+}
+
 fn total(count: Headcount) -> Int { count.at_home + count.on_path + count.in_shelter }
 
-fn main() {
-  var server = start(), volunteers = List<web.Client>()
-  trainer = sign_up("trainer")
+// Plays a new exercise to landfall, and returns its id.
+fn play(trainer: web.Client, volunteers: [web.Client], round_of: fn(Int) -> Text) -> Text {
   id = trainer.post_json<Summary>("/exercises", largest).id
   invitation = trainer.get_json<Invitation>("/exercises/{id}/invitation")
-  for number in 0..volunteer_count {
-    volunteer = sign_up("volunteer{number}")
+  for volunteer in volunteers {
     _ = volunteer.post("/exercises/{id}/volunteers", :json(json.encode(invitation)))
-    volunteers.push(volunteer)
   }
 
   population = total(trainer.get_json<Counted>("/exercises/{id}").residents)
   for hour in 1..=8 {
     for number, volunteer in volunteers {
-      plan = web.Request { method: "PUT", body: :json(round_for(number)) }
+      plan = web.Request { method: "PUT", body: :json(round_of(number)) }
       _ = volunteer.request("/exercises/{id}/hours/{hour}/round", plan)
     }
 
@@ -75,14 +96,30 @@ fn main() {
     }
   }
 
-  for _ in 1..exercise_count { _ = trainer.post_json<Summary>("/exercises", largest) }
-  debrief = trainer.get("/exercises/{id}/debrief").body
-  if json.decode<Counted>(debrief).residents.in_shelter == 0 { panic("nobody reached shelter") }
+  id
+}
+
+fn main() {
+  var server = start(), volunteers = List<web.Client>()
+  trainer = sign_up("trainer")
+  for number in 0..volunteer_count { volunteers.push(sign_up("volunteer{number}")) }
+  ids = [play(trainer, volunteers, round_for), play(trainer, volunteers, directing_round_for)]
+
+  for _ in ids.size..exercise_count { _ = trainer.post_json<Summary>("/exercises", largest) }
+  debriefs = ids.map(id => trainer.get("/exercises/{id}/debrief").body)
+  for debrief in debriefs {
+    if json.decode<Counted>(debrief).residents.in_shelter == 0 { panic("nobody reached shelter") }
+  }
 
   // It's all really on the disk.
   _ = exec.stop(server, :kill, 0s)
   server = start()
-  if trainer.get("/exercises/{id}/debrief").body != debrief { panic("the debrief has changed") }
+  for at, id in ids {
+    if trainer.get("/exercises/{id}/debrief").body != debriefs[at] {
+      panic("a debrief has changed")
+    }
+  }
+
   if trainer.get_json<Summaries>("/exercises").exercises.size != exercise_count {
     panic("an exercise is lost")
   }
