@@ -85,18 +85,37 @@ invented, and come from no survey.
 
 One flag flies in hours 1 and 2, two in hours 3 to 5, and three after that. So early warnings are
 weak, but low paths flood in hour 4 or 5, and middle ones in hours 6 to 8. Relatives phone as they
-leave, until the network fails after hour 4. A household makes for the nearest shelter, and learns
-that it's full, or that a path has flooded, only by getting there.
+leave, until the network fails after hour 4. Without directions, a household makes for the
+nearest shelter, and learns that it's full, or that a path has flooded, only by getting there.
+
+### Directions
+
+A megaphone, any visit or an escort may name a `shelter`, as in
+`{"do": "megaphone", "place": 2, "shelter": 7}`. The stop then also gives directions, unless it's
+skipped. A shelter that's full or cut off is accepted. A village is refused with `not_a_shelter`.
+- A visit, or an offer of an escort, directs that household.
+- A megaphone directs the village's households that are still at home, apart from outlying houses, and
+  any household that arrives in the village in that turn. It doesn't reach one that's stranded.
+- A household keeps the latest directions, and doesn't pass them on. Within a turn, the door beats a
+  megaphone, and otherwise the volunteer who joined first wins.
+- Directions tell it every path that's flooded in that hour, and nothing of rising water or full
+  shelters. They add nothing to its reasons to leave, and reserve no room.
+
+From the next turn, it takes the quickest way that it knows to that shelter. If it has found that one
+full, or knows no way there, it makes for the nearest. The board shows the shelter as the household's
+`directed_to`, and the stop's line in the hour's report has it as `shelter`.
 
 ## Reading the debrief
 
 A household that stayed is judged at its `last_chance`: the last turn in which it could have set out
 and been let into a shelter by landfall. Arriving in the storm's last turn counts.
 - It travels as it would in the storm. If it needs an escort, it has one, and goes at half speed.
+- It sets out with the directions that it had really heard before that turn. It also hears those that a
+  megaphone really called in a village, in the turn in which it would arrive there.
 - Everyone else does as they really did. A shelter lets it in if there was room for all of it at the
   end of the turn in which it arrives, after all who really came in that turn.
 - The storm's first turn is never a last chance. If no other turn works, every shelter is taken to
-  have room.
+  have room, and the household to hear no directions at all.
 
 Its `weighing` is as that turn began. Each lesson in `would_have_left_with` comes in the turn before,
 and goes by the flags of that earlier turn. A lesson can move others too, which the last chance leaves
@@ -112,6 +131,11 @@ Its `reason` is the first of these that fits:
 | `warned_too_late` | Had its first warning in the turn of its last chance, or later |
 | `not_persuaded` | Was warned in time, but that wasn't enough |
 
+A household in `on_path` has its `directed_to`, if it heard any directions, and `would_have_reached`.
+That lists each shelter that would have let it in by landfall, had it been directed there at its door in
+the turn before it left, and heard no other directions. It leaves when it really did, and its pace, the
+room and everyone else are as for a last chance. The list may be empty.
+
 ## What's proved, and what's tested
 
 The proofs are about calls that finish. None rules out a panic, which fails its request and saves nothing.
@@ -123,9 +147,13 @@ Proved, for every storm:
   never without a warning or a trusted neighbor's departure. A warning counts only from a megaphone
   within earshot or a visit to that house. A departure counts only if it really happened, and was in
   the same village, phoned in by relatives or told at the door.
-- A megaphone, a warning at the door, moved livestock or word of relatives gets into the record only
-  if the volunteer that it names had that stop on their round, and was in that village as the turn
+- A megaphone, a visit or an offer of an escort gets into the record only if the volunteer that it
+  names had that stop on their round, with the same shelter or none, and was in that village as the turn
   began. A household that's called on is at home, and word of its relatives is true.
+- A household knows only of directions that it's recorded as hearing. Those came from a stop in that
+  turn: at its door, by a megaphone within earshot of its home, or by one in the village where it stands
+  on its way, if it isn't stranded.
+- Giving and hearing directions adds nothing to a household's reasons to leave or to stay.
 - A household that needs an escort has one for as long as it's on a path.
 - A household at home is recorded as skipped only by a volunteer who is at its door, and only if it
   has an escort as that turn ends.
@@ -137,9 +165,10 @@ Proved, for every storm:
 A storm in which nothing happened would meet all of those. So these are tested, against plain models
 of whole storms: that a persuaded household does leave; that volunteers make their stops, in order,
 one a turn and by the quickest dry way; that the floods and full shelters in the record were really
-met; that a household keeps walking, at its own pace, and chooses its way by what it has met itself;
-and that the board shows everyone where they are. Only examples show that megaphones alone aren't
-enough to do well.
+met; that a household hears the directions that reach it, keeps the right ones, and on its way hears
+them only as it arrives; that it keeps walking, at its own pace, and chooses its way by those and by what
+it has met itself; and that the board shows everyone where they are. Only examples show that megaphones
+alone aren't enough to do well.
 
 ### Saved exercises
 
@@ -187,7 +216,8 @@ all of its trusted neighbors together. Its `reason` is the first of the five tha
 chance that's shown, so no household that a warning reached is called `never_warned`.
 
 Only tested: that a household that set out at its last chance would be let in, and that no later turn
-would do, by walking it from each turn of random storms with the storm's own code; that no invented
-household is too stubborn for a remedy once two flags fly; that the household really sets out when the
-storm is replayed with a remedy; that remedies have nothing to spare; and the wording and the rest of the
-debrief.
+would do, by walking it from each turn of random storms with the storm's own code; that
+`would_have_reached` has just the shelters that would have taken a household, in the same way; that no
+invented household is too stubborn for a remedy once two flags fly; that the household really sets out
+when the storm is replayed with a remedy; that remedies have nothing to spare; and the wording and the
+rest of the debrief.
