@@ -46,6 +46,29 @@ test "where no turn works, the household is taken to have heard no directions" {
   expect last_chance(stayer, storm) == last
 }
 
+test "directions in an hour's last turn don't tell a household that's leaving of the next's floods" {
+  // Unless it's told of the school lane, it turns back at Market, too late for the embankment.
+  var union = small_union()
+  for edit path in union.paths {
+    path.floods_in = if path.id == 1 { some(8) } else { none }
+  }
+
+  (left_at, shelters): (Minute, List<PlaceId>) = each((420, [3]), (430, [2, 3]))
+  expect would_have_reached(family(0, 1), Storm(union, []), left_at) == shelters
+}
+
+test "nor does a megaphone in that turn tell one that's arriving" {
+  // Unless it's told of the embankment, it turns back at Market, and so misses the Madrasa too.
+  var union = small_union()
+  union.paths[0].floods_in = none
+  union.paths[1].floods_in = 7
+  union.paths[3].floods_in = 8
+  (start, reached): (Minute, PlaceId?) = each((400, none), (410, some(3)))
+  call = Event { minute: start + 10, what: :megaphone(0, 1), shelter: some(2) }
+  given = [call].group_by(event => event.minute)
+  expect shelter_reached(family(0, 1), union, Closings(), given, start, none) == reached
+}
+
 // The rest checks the debrief by sending each household out alone, moved by the storm's own code,
 // while the shelters fill as they really did. `ends` has everyone's whereabouts as each turn ended.
 data History { storm: Storm, ends: List<Census> }
