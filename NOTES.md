@@ -52,7 +52,7 @@ None.
 - After an outage, a daily exercise plays only the one hour that was due. The next keeps its time of
   day, and is at least 12 hours later.
 - The debrief gives no remedy where none would have been enough. That takes a doubt of 6, only one
-  trusted neighbor, and shelters so full that the last chance is 3:00 or earlier.
+  trusted neighbor, and full shelters or directions that put the last chance at 3:00 or earlier.
 - Only the debrief shows the seed.
 - An exercise enrolls at most 50 volunteers, counting once each who has left. A member is in at most
   200 exercises.
