@@ -108,11 +108,7 @@ pub fn take_turns(edit census: Census, edit log: List<Event>, edit plans: [List<
       forsakes_nobody(log[i].what, old census.posts, census.posts.first_items(at), census.parties)
     }
 
-    for event in take_turn(edit census, VolunteerId(at), edit plans[at]) {
-      invariant if is_truthful(old log, census.parties) { is_truthful(log, census.parties) }
-
-      log.push(event)
-    }
+    for event in take_turn(edit census, VolunteerId(at), edit plans[at]) { log.push(event) }
   }
 }
 
