@@ -1,7 +1,10 @@
 # Notes
 
 ## Open questions
-None.
+- Should a timetable allow for floods that are more than an hour ahead? Its ticket has volunteers go
+  "as in the storm", through later hours, but their real times would give those floods away, against
+  rule 8. So it goes by the water on the board, and takes every path that's shown as dry to stay dry,
+  even a low one in an hour by which low paths have always flooded.
 
 ## What must always hold
 1. A household acts only on warnings and departures that could have reached it.
@@ -22,6 +25,8 @@ None.
 12. `would_have_reached` lists just the shelters that would have taken the household in, had it been
     directed there as it left.
 13. Where nobody gives directions, they change no answer, apart from `would_have_reached`.
+14. A stop that the timetable has as due in the hour being planned is made at just that time, unless
+    the round changes, or a household on it leaves or is offered another escort.
 
 ## Other rules
 - Households decide at the start of a turn, so they act on news one turn after it happens. An event's
@@ -36,8 +41,13 @@ None.
 - A visit with no word of relatives still gives its directions, and so does an escort that isn't used.
 - An outlying household hears a megaphone's directions as it arrives in a village, even in its own.
 - A household keeps its `directed_to` once it's stranded or in a shelter, even a different one.
-- Volunteers have radios. They avoid flooded paths, see water rising an hour ahead, and skip at no
-  cost a stop that they can't reach, or whose household has left.
+- Volunteers have radios. They avoid flooded paths, see water rising an hour ahead, and skip a stop
+  that they can't reach, or whose household has left. That costs only the walking already done for it.
+- Skipping a stop takes no time, but there has to be a turn left to do it in. So once a round has
+  reached landfall, the timetable has every stop as `too_late`, even if its household has left, apart
+  from walks to where the volunteer already stands.
+- A volunteer whose offer of an escort is still open as the hour ends counts as escorting, so their
+  whole timetable is `after_escort`. One who has left the team has an empty timetable.
 - An escort persuades nobody. If the household doesn't set out in the next turn, the escort moves on.
   Of two who offer in the same turn, the one who joined first stays, and the other skips that stop.
 - A new round takes effect once the path or the escort that's under way is finished. A round with a
