@@ -68,7 +68,7 @@ fn Stop.shelter(self) -> PlaceId? {
   }
 }
 
-fn Stop.household(self) -> HouseholdId? {
+pub fn Stop.household(self) -> HouseholdId? {
   match self {
     :visit(visit) => visit.household
     :escort(at) => at.household
@@ -77,7 +77,7 @@ fn Stop.household(self) -> HouseholdId? {
 }
 
 // Returns none for a stop that can be made anywhere.
-fn Stop.place(self, census: Census) -> PlaceId? {
+pub fn Stop.place(self, census: Census) -> PlaceId? {
   if self is :megaphone(Megaphone { place, .. }) | :walk(AtPlace { place }) { return place }
   census.party(try @household()).household.village
 }

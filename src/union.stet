@@ -45,6 +45,16 @@ pub fn Union.flooded(self, hour: Int) -> List<PathId> {
   @paths.filter(path => path.is_flooded(hour)).map(path => path.id)
 }
 
+// The map as the team knows it in that hour. They see water rising an hour ahead, and no further.
+pub fn Union.as_seen_in(self, hour: Int) -> Union {
+  paths = @paths.map(path => Footpath {
+    ..path,
+    floods_in: if path.is_flooded(hour + 1) { path.floods_in } else { none },
+  })
+
+  Union { ..self, paths }
+}
+
 // Returns the path to take from `from`, on the quickest way to the nearest of `goals` that uses
 // none of the paths in `avoid`. Returns none if there's no such way, or `from` is itself a goal.
 pub fn Union.next_path(self, from: PlaceId, goals: [PlaceId], avoid: [PathId]) -> PathId? {

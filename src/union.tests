@@ -24,3 +24,9 @@ test "paths flood in turn, and stay flooded" {
   expect union.flooded(3) == [0, 3]
   expect union.flooded(8) == [0, 3]
 }
+
+test "the team's map has only the floods up to the next hour" {
+  union = samples.small_union()
+  expect union.as_seen_in(1).flooded(1).is_empty() and union.as_seen_in(1).flooded(8) == [0]
+  expect union.as_seen_in(2) == union
+}

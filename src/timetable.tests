@@ -1,0 +1,127 @@
+import ./exercise { Exercise }
+import ./samples { escort, megaphone, visit, waits, walk }
+
+// A workshop with three households a village and one volunteer.
+fn drill(seed: u32 = 3) -> Exercise {
+  var exercise = Exercise("Drill", "ann", "code", seed, 3, :workshop)
+  _ = exercise.enroll("bo", "Bo")
+  exercise
+}
+
+fn Exercise.play_until(edit self, hour: Int) {
+  while @storm.census.hour() < hour { @play_hour(Moment.epoch()) }
+}
+
+fn Exercise.plan_in(edit self, hour: Int, round: [Stop]) {
+  @play_until(hour)
+  @plan(0, copy round)
+}
+
+// The volunteer's timetable, written as in "1:50 no_way 2:00".
+fn Exercise.times(self) -> Text {
+  seat = @seats[0] else panic("the volunteer is on the team")
+  timetable(@storm.census, 0, seat.round).map(word_for).join(" ")
+}
+
+fn word_for(timing: Timing) -> Text {
+  match timing {
+    :due(time) => "{time.hour}:{time.minute.zero_pad(2)}"
+    :after_escort => "after_escort"
+    :too_late => "too_late"
+    :not_needed => "not_needed"
+    :no_way => "no_way"
+  }
+}
+
+fn times_in(hour: Int, round: [Stop]) -> Text {
+  var exercise = drill()
+  exercise.plan_in(hour, round)
+  exercise.times()
+}
+
+test "each stop is due after the walk to it, and all but a walk take a turn" {
+  var exercise = drill()
+  exercise.plan_in(1, [megaphone(4), visit(12), megaphone(2, 7), :wait, visit(8), walk(7), :wait])
+  expect exercise.times() == "1:00 1:10 1:40 1:50 2:00 2:40 2:40"
+
+  exercise.play_until(2)
+  made = exercise.storm.log.filter(event => event.what.volunteer() is not none)
+  expect made.map(event => Int(event.minute)) == [0, 10, 40]
+  expect exercise.times() == "2:00 2:40 2:40"
+}
+
+test "a path that's under way is finished first, even for a new round" {
+  var exercise = drill()
+  exercise.plan_in(1, waits(5) + [megaphone(0)])
+  expect exercise.times() == "1:00 1:10 1:20 1:30 1:40 2:30"
+
+  exercise.play_until(2)
+  expect exercise.storm.census.post(0) is :on_path(leg) and (leg.to, leg.minutes_left) == (2, 10)
+  expect exercise.times() == "2:30"
+
+  exercise.plan_in(2, [megaphone(4)])
+  expect exercise.times() == "2:30"
+}
+
+test "rising water can be crossed in this hour, and then cuts the volunteer off" {
+  expect times_in(3, [megaphone(0), megaphone(1), walk(7), megaphone(1)]) == "3:40 4:10 no_way 4:20"
+}
+
+test "a stop that's cut off partway costs the walking that was done for it" {
+  expect times_in(3, waits(4) + [megaphone(1), megaphone(2)]) == "3:00 3:10 3:20 3:30 no_way 4:00"
+}
+
+test "a volunteer goes round a flood" { expect times_in(5, [megaphone(0)]) == "6:00" }
+
+test "a flood that's more than an hour ahead isn't allowed for until the board shows it" {
+  var exercise = drill()
+  exercise.plan_in(2, waits(12) + [megaphone(1)])
+  expect exercise.times().ends_with("3:50 4:40")
+
+  exercise.play_until(3)
+  expect exercise.times().ends_with("3:50 no_way")
+}
+
+test "a household that has left needs no visit, and no walk to it" {
+  var exercise = drill()
+  exercise.plan_in(1, [walk(2)])
+  exercise.plan_in(3, [megaphone(2)])
+  exercise.plan_in(4, [visit(6), visit(8), visit(7), megaphone(4)])
+  expect exercise.times() == "not_needed 4:00 not_needed 4:30"
+
+  exercise.plan_in(4, [walk(4), visit(6), :wait])
+  expect exercise.times() == "4:20 not_needed 4:20"
+
+  // With no turn left, there's none to skip it in.
+  exercise.plan_in(8, waits(5) + [visit(6), :wait, visit(6)])
+  expect exercise.times().ends_with("8:40 not_needed 8:50 too_late")
+}
+
+test "no time is given after an escort" {
+  var exercise = drill(5)
+  exercise.plan_in(1, waits(3) + [escort(6), megaphone(2), walk(7)])
+  expect exercise.times() == "1:00 1:10 1:20 1:50 after_escort after_escort"
+
+  exercise.play_until(2)
+  expect exercise.storm.census.post(0) == :escorting(6)
+  expect exercise.times() == "after_escort after_escort"
+}
+
+test "an escort in the last turn still hides the rest, and one that's too late doesn't" {
+  expect times_in(8, waits(5) + [escort(14), :wait]).ends_with("8:50 after_escort")
+  expect times_in(8, waits(6) + [escort(14), :wait]).ends_with("8:50 too_late too_late")
+}
+
+test "a round is timed through every hour that's left" {
+  there_and_back = List.filled_by(14, at => if at % 2 == 0 { walk(8) } else { walk(7) })
+  expect times_in(1, there_and_back)
+    == "1:30 2:10 2:50 3:30 4:10 4:50 5:30 6:10 6:50 7:30 8:10 8:50 too_late too_late"
+}
+
+test "only a walk can be due just at landfall, and not after a stop that's too late" {
+  expect times_in(8, []) == ""
+  expect times_in(8, waits(3) + [walk(8), :wait]) == "8:00 8:10 8:20 9:00 too_late"
+  expect times_in(8, waits(4) + [megaphone(5), walk(5)]) == "8:00 8:10 8:20 8:30 too_late too_late"
+  expect times_in(8, waits(6) + [walk(4), walk(0)]).ends_with("8:50 9:00 too_late")
+  expect times_in(8, waits(5) + [walk(5)]).ends_with("8:40 too_late")
+}
