@@ -13,6 +13,7 @@ import ./rounds { AtHouse, AtPlace, Stop }
 import ./secrecy
 import ./storm { Storm }
 import ./storm_time { flags_in }
+import ./timetable { Timing }
 import ./union { Footpath, Ground, PathId, PlaceId }
 
 pub data Board is Json {
@@ -69,8 +70,14 @@ pub data Learned {
 pub type Position = at_home | on_path(Leg) | stranded(Leg) | in_shelter(AtPlace)
 pub Position is Json { tag = :member("is") }
 
-// A volunteer who has left the team has no name.
-pub data VolunteerView { id: VolunteerId, name: Text?, position: PostView, round: List<Stop> }
+// A volunteer who has left the team has no name. After landfall, nobody has a timetable.
+pub data VolunteerView {
+  id: VolunteerId,
+  name: Text?,
+  position: PostView,
+  round: List<Stop>,
+  timetable: List<Timing>?,
+}
 
 pub type PostView = at(AtPlace) | on_path(Leg) | escorting(AtHouse)
 pub PostView is Json { tag = :member("is") }
@@ -165,12 +172,20 @@ pub fn position_of(party: Party, storm: Storm) -> Position {
 }
 
 fn volunteer_view(id: VolunteerId, exercise: Exercise) -> VolunteerView {
-  position: PostView = match exercise.storm.census.post(id) {
+  census = exercise.storm.census
+  position: PostView = match census.post(id) {
     :at(place) => :at(AtPlace { place })
     :on_path(leg) => :on_path(leg)
     :escorting(household) => :escorting(AtHouse { household })
   }
 
-  seat = exercise.seats[Int(id)] else return VolunteerView { id, name: none, position, round: [] }
-  VolunteerView { id, name: seat.name, position, round: seat.round }
+  seat = exercise.seats[Int(id)]
+  round = seat?.round else []
+  VolunteerView {
+    id,
+    name: seat?.name,
+    position,
+    round,
+    timetable: if census.is_over() { none } else { timetable.timetable(census, id, round) },
+  }
 }

@@ -310,6 +310,41 @@ test "the debrief lists the shelters that a stranded household would have reache
   })
 }
 
+test "the board has a timetable for each volunteer, until landfall" with scenarios {
+  with_server(() => {
+    (ann, bo, exercise) = seeded_team(3)
+    cy = sign_up("cy")
+    expect enroll(ann, exercise, cy).status() == 201
+    expect bo.get(exercise).json_at("volunteers.0.timetable") == "[]"
+
+    stops = `{"do":"megaphone","place":2,"shelter":7},{"do":"escort","household":14},{"do":"wait"}`
+    expect plan(bo, exercise, 1, stops).status() == 204
+    expect plan(cy, exercise, 1, `{"do":"wait"}`).status() == 204
+    kill()
+    start([])
+    board = ann.get(exercise)
+    expect board.json_at("volunteers.0.round") == "[{stops}]"
+    expect board.json_at("volunteers.0.timetable")
+      == `[{"is":"due","hour":1,"minute":20},{"is":"due","hour":1,"minute":50},`
+        + `{"is":"after_escort"}]`
+    expect board.json_at("volunteers.1.timetable") == `[{"is":"due","hour":1,"minute":0}]`
+
+    expect cy.delete("{exercise}/volunteers/1").status() == 204
+    expect bo.get(exercise).json_at("volunteers.1.timetable") == "[]"
+
+    for hour in 1..=7 { expect play(ann, exercise, hour).status() == 200 }
+    stops_at_the_end = `{"do":"walk","place":1},` + `{"do":"wait"},`.repeat(6) + `{"do":"wait"}`
+    expect plan(bo, exercise, 8, stops_at_the_end).status() == 204
+    last_board = bo.get(exercise)
+    expect last_board.json_at("volunteers.0.timetable.0") == `{"is":"no_way"}`
+    expect last_board.json_at("volunteers.0.timetable.7") == `{"is":"too_late"}`
+
+    expect play(ann, exercise, 8).status() == 200
+    expect bo.get(exercise).json_at("volunteers.0.round") == `[{"do":"wait"}]`
+    expect not bo.get(exercise).contains("timetable")
+  })
+}
+
 test "an hour is played once, and a round that races it is either played or refused"
     with scenarios {
   with_server(() => {
@@ -537,8 +572,11 @@ test "no route tells a volunteer the seed, a later flood or an unvisited mind" w
           .status()
         == 204
       expect play(ann, exercise, 1).int_at("events.size") == 2
-      expect plan(bo, exercise, 2, `{"do":"visit","household":0,"about":"relatives"}`).status()
-        == 204
+
+      // This round runs to landfall, so its timetable crosses the hours of the hidden floods.
+      stops = `{"do":"visit","household":0,"about":"relatives"}`
+        + `,{"do":"walk","place":8},{"do":"walk","place":0}`.repeat(4)
+      expect plan(bo, exercise, 2, stops).status() == 204
       worlds.also_get(List.filled_by(10, hour => "{exercise}/hours/{hour}"))
     },
     except: ["POST /login", "POST /planted/:seed"],

@@ -1,3 +1,4 @@
+import ./board
 import ./exercise { Exercise }
 import ./samples { escort, megaphone, visit, waits, walk }
 
@@ -17,10 +18,10 @@ fn Exercise.plan_in(edit self, hour: Int, round: [Stop]) {
   @plan(0, copy round)
 }
 
-// The volunteer's timetable, written as in "1:50 no_way 2:00".
+// The volunteer's timetable on the board, written as in "1:50 no_way 2:00".
 fn Exercise.times(self) -> Text {
-  seat = @seats[0] else panic("the volunteer is on the team")
-  timetable(@storm.census, 0, seat.round).map(word_for).join(" ")
+  shown = board.board("", self).volunteers[0].timetable else panic("it's before landfall")
+  shown.map(word_for).join(" ")
 }
 
 fn word_for(timing: Timing) -> Text {
