@@ -1,6 +1,10 @@
+import random
 import ./board
+import ./events { Event }
 import ./exercise { Exercise }
+import ./invent
 import ./samples { escort, megaphone, visit, waits, walk }
+import ./storm { Storm }
 
 // A workshop with three households a village and one volunteer.
 fn drill(seed: u32 = 3) -> Exercise {
@@ -125,4 +129,120 @@ test "only a walk can be due just at landfall, and not after a stop that's too l
   expect times_in(8, waits(4) + [megaphone(5), walk(5)]) == "8:00 8:10 8:20 8:30 too_late too_late"
   expect times_in(8, waits(6) + [walk(4), walk(0)]).ends_with("8:50 9:00 too_late")
   expect times_in(8, waits(5) + [walk(5)]).ends_with("8:40 too_late")
+}
+
+// Up to 30 stops of every kind. Some rounds keep to a village at a time, and others roam.
+fn wandering_round(edit rng: random.Rng, storm: Storm) -> List<Stop> {
+  var stops = samples.random_round(edit rng, storm)
+  if rng.chance(0.5) { rng.shuffle(edit stops) }
+  if rng.chance(0.5) { stops.retain(stop => stop is not :escort(_)) }
+  for _ in 0..rng.below(20) {
+    extra = if rng.chance(0.5) { walk(PlaceId(rng.below(9))) } else { Stop.wait }
+    stops.insert(rng.below(stops.size + 1), extra)
+  }
+
+  copy stops.first_items(rng.below(31))
+}
+
+// Six volunteers play at random until `hour` has been planned. No path floods after `last_flood`.
+fn random_drill(seed: u32, hour: Int, last_flood: Int = 8) -> Exercise {
+  var exercise = Exercise("Drill", "ann", "code", seed, 3, :workshop)
+  var scenario = invent.scenario(seed, 3), rng = random.new(seed)
+  for edit path in scenario.union.paths {
+    if (path.floods_in else 0) > last_flood { path.floods_in = none }
+  }
+
+  exercise.storm = Storm(scenario.union, scenario.households)
+  for at in 0..6 { _ = exercise.enroll("bo{at}", "Bo") }
+  for planned_in in 1..=hour {
+    exercise.play_until(planned_in)
+    for at in 0..6 {
+      if rng.chance(0.6) {
+        exercise.plan(VolunteerId(at), wandering_round(edit rng, exercise.storm))
+      }
+    }
+  }
+
+  exercise
+}
+
+fn due_at(minute: Int) -> Timing { :due(Time { hour: 1 + minute / 60, minute: minute % 60 }) }
+
+// What became of a stop that the storm took off a round, in the turn that had these events.
+fn fate_of(stop: Stop, by: VolunteerId, turn: [Event], minute: Int, census: Census) -> Timing {
+  happened = turn.map(event => event.what)
+  if stop.household() is some(id) and happened.has(:not_needed(by, id)) { return :not_needed }
+  if stop.place(census) is some(place) and happened.has(:no_way(by, place)) { return :no_way }
+  due_at(minute)
+}
+
+// Plays one volunteer's round to landfall with the storm's own code, while no household sets out.
+fn rehearse(take start: Census, by: VolunteerId, round: [Stop]) -> List<Timing> {
+  var census = start, plans = census.posts.map(_ => List<Stop>()), fates = List<Timing>()
+  plans[Int(by)] = copy round
+  while not census.is_over() and census.post(by) is not :escorting(_) {
+    var turn = List<Event>()
+    rounds.take_turns(edit census, edit turn, edit plans)
+    for stop in round[fates.size..round.size - plans[Int(by)].size] {
+      fates.push(fate_of(stop, by, turn, census.minute, census))
+    }
+
+    census.walk()
+    census.end_turn()
+  }
+
+  for stop in round[fates.size..] {
+    :walk(to) = stop else break
+    if census.post(by) != :at(to.place) { break }
+    fates.push(due_at(480))
+  }
+
+  fates.grow_to(
+    round.size,
+    if census.post(by) is :escorting(_) { :after_escort } else { :too_late },
+  )
+  fates
+}
+
+test "a timetable is what the volunteer would do alone, if only the rising water came" (seed: u32) {
+  for hour in 1..=8 {
+    calmer = random_drill(seed, hour, last_flood: hour + 1).storm.census
+    for shown in board.board("", random_drill(seed, hour)).volunteers {
+      expect shown.timetable == rehearse(calmer, shown.id, shown.round)
+    }
+  }
+}
+
+// Whether one of these stops' households left, or was offered someone else's escort.
+fn is_upset(stops: [Stop], by: VolunteerId, events: [Event]) -> Bool {
+  events.any(event => match event.what {
+    :left(id, _) => stops.any(stop => stop.household() == id)
+    :offered_escort(other, id) => other != by and stops.any(stop => stop.household() == id)
+    else => false
+  })
+}
+
+test "a stop that's due in the hour being planned is made at just that time" (seed: u32) {
+  for hour in 1..=8 {
+    exercise = random_drill(seed, hour)
+    team = board.board("", exercise).volunteers
+    var storm = copy exercise.storm, plans = team.map(shown => shown.round)
+    for _ in 0..6 {
+      (minute, known, planned) = (storm.census.minute, storm.log.size, copy plans)
+      storm.play_turn(edit plans)
+      for at, shown in team {
+        times = shown.timetable else panic("it's before landfall")
+        for index, stop in shown.round {
+          if times[index] != due_at(minute) { continue }
+          if is_upset(shown.round[..index + 1], shown.id, storm.log[exercise.storm.log.size..]) {
+            continue
+          }
+
+          // It came off in this turn.
+          expect plans[at].size < shown.round.size - index <= planned[at].size
+          expect fate_of(stop, shown.id, storm.log[known..], minute, storm.census) is :due(_)
+        }
+      }
+    }
+  }
 }
