@@ -12,6 +12,8 @@ data Summaries is Json { exercises: List<Summary> }
 data Invitation is Json { code: Text }
 data Headcount is Json { at_home: Int, on_path: Int, in_shelter: Int }
 data Counted is Json { residents: Headcount }
+data Timed is Json { timetable: List<json.RawJson> }
+data Team is Json { volunteers: List<Timed> }
 
 const volunteer_count = 50
 const village_count = 6
@@ -73,6 +75,15 @@ fn directing_round_for(volunteer: Int) -> Text {
   `{"stops":[` + stops.join(",") + "]}"
 }
 
+// Short walks on high ground fill every turn to landfall, so the timetable seeks the most ways.
+fn walking_round_for(volunteer: Int) -> Text {
+  stops = List.filled_by(stops_per_round, stop => {
+    json.object().put("do", "walk").put("place", 7 + (volunteer + stop) % 2).finish()
+  })
+
+  `{"stops":[` + stops.join(",") + "]}"
+}
+
 fn total(count: Headcount) -> Int { count.at_home + count.on_path + count.in_shelter }
 
 // Plays a new exercise to landfall, and returns its id.
@@ -90,6 +101,11 @@ fn play(trainer: web.Client, volunteers: [web.Client], round_of: fn(Int) -> Text
       _ = volunteer.request("/exercises/{id}/hours/{hour}/round", plan)
     }
 
+    team = trainer.get_json<Team>("/exercises/{id}").volunteers
+    if team.count(each => each.timetable.size == stops_per_round) != volunteer_count {
+      panic("a stop has no entry in its timetable")
+    }
+
     _ = trainer.request("/exercises/{id}/hours/{hour}/play", web.Request { method: "POST" })
     if total(trainer.get_json<Counted>("/exercises/{id}").residents) != population {
       panic("someone is missing")
@@ -104,8 +120,9 @@ fn main() {
   trainer = sign_up("trainer")
   for number in 0..volunteer_count { volunteers.push(sign_up("volunteer{number}")) }
   ids = [play(trainer, volunteers, round_for), play(trainer, volunteers, directing_round_for)]
+  _ = play(trainer, volunteers, walking_round_for)
 
-  for _ in ids.size..exercise_count { _ = trainer.post_json<Summary>("/exercises", largest) }
+  for _ in ids.size + 1..exercise_count { _ = trainer.post_json<Summary>("/exercises", largest) }
   debriefs = ids.map(id => trainer.get("/exercises/{id}/debrief").body)
   for debrief in debriefs {
     if json.decode<Counted>(debrief).residents.in_shelter == 0 { panic("nobody reached shelter") }
