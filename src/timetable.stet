@@ -1,9 +1,13 @@
 // A forecast of when a volunteer will make each stop of their round. It takes the steps that
 // rounds.stet will, for one volunteer alone, and with every household staying where it is.
+part proofs/timetable
+
 import json { Json }
 import ./census { Census, Post }
 import ./events { VolunteerId }
+import ./exercise { Exercise }
 import ./rounds { Stop }
+import ./secrecy
 import ./storm_time { Minute, hour_of, landfall, turn_minutes }
 import ./union { PlaceId, Union }
 
@@ -16,6 +20,38 @@ pub Timing is Json { tag = :member("is") }
 // The team sees this, so the forecast is handed only what the board shows. Times that allowed for
 // later floods would give them away.
 pub fn timetable(census: Census, volunteer: VolunteerId, round: [Stop]) -> List<Timing> {
+  claim result.size == round.size
+
+  // Nobody is told that a household at home has left, or given a time for one that has.
+  claim every at, timing in result {
+    suits_household(
+      timing,
+      round[at].household() is some(id) and census.party(id).whereabouts is not :home,
+    )
+  }
+
+  // A stop that's due isn't in the past, and is over by landfall and before the next is due.
+  claim every at, timing in result {
+    if timing is :due(time) {
+      census.minute <= start_of(time) and end_of(time, round[at]) <= landfall
+    }
+  }
+
+  claim every at, timing in result {
+    every later in at + 1..result.size {
+      if timing is :due(time) and result[later] is :due(next) {
+        end_of(time, round[at]) <= start_of(next)
+      }
+    }
+  }
+
+  // Only an escort, under way or due, makes a stop `after_escort`.
+  claim if result.first() is some(first) {
+    (first is :after_escort) == (census.post(volunteer) is :escorting(_))
+  }
+
+  claim every at in 1..result.size { may_follow(result[at - 1], round[at - 1], result[at]) }
+
   forecast(
     census.union.as_seen_in(census.hour()),
     census.minute,
@@ -43,7 +79,32 @@ fn forecast(union: Union, now: Minute, post: Post, errands: [Errand]) -> List<Ti
   }
 
   var timings = List<Timing>(), all_the_rest: Timing? = none
-  for errand in errands {
+  for done, errand in errands {
+    invariant timings.size == done and now <= walker.minute
+    invariant every at, timing in timings { suits_household(timing, errands[at].has_left) }
+    invariant every at, timing in timings {
+      if timing is :due(time) {
+        now <= start_of(time) and end_of(time, errands[at].stop) <= min(walker.minute, landfall)
+      }
+    }
+
+    invariant every at, timing in timings {
+      every later in at + 1..done {
+        if timing is :due(time) and timings[later] is :due(next) {
+          end_of(time, errands[at].stop) <= start_of(next)
+        }
+      }
+    }
+
+    invariant all_the_rest is none | some(:too_late) | some(:after_escort)
+    invariant (all_the_rest == :too_late) == (done > 0 and timings[done - 1] is :too_late)
+    invariant (all_the_rest == :after_escort)
+      == (done > 0 and ends_in_escort(timings[done - 1], errands[done - 1].stop))
+    invariant done == 0 or timings[0] is not :after_escort
+    invariant every at in 1..done {
+      may_follow(timings[at - 1], errands[at - 1].stop, timings[at])
+    }
+
     timing = all_the_rest else walker.run(errand, union)
     if timing is :too_late { all_the_rest = :too_late }
     if timing is :due(_) and errand.stop is :escort(_) { all_the_rest = :after_escort }
@@ -55,7 +116,16 @@ fn forecast(union: Union, now: Minute, post: Post, errands: [Errand]) -> List<Ti
 
 // The way is chosen afresh at each place, so a volunteer may be cut off partway to a stop.
 fn Walker.run(edit self, errand: Errand, union: Union) -> Timing {
-  if errand.has_left and @minute < landfall { return :not_needed }
+  claim suits_household(result, errand.has_left)
+    and result is not :after_escort
+    and old @minute <= @minute
+  claim if result is :due(time) {
+    old @minute <= start_of(time) and end_of(time, errand.stop) == @minute and @minute <= landfall
+  }
+
+  if errand.has_left {
+    return if @minute < landfall { :not_needed } else { :too_late }
+  }
 
   goal = errand.place else @place
   while @place != goal {
@@ -75,3 +145,23 @@ fn Walker.run(edit self, errand: Errand, union: Union) -> Timing {
 }
 
 fn in_whole_turns(minutes: Size) -> Int { minutes.round_up(turn_minutes) }
+
+spec fn suits_household(timing: Timing, has_left: Bool) -> Bool {
+  if has_left { timing is not (:due(_) | :no_way) } else { timing is not :not_needed }
+}
+
+// An escort that's due, or a stop that's too late, settles all of those after it.
+spec fn may_follow(timing: Timing, stop: Stop, next: Timing) -> Bool {
+  (next is :after_escort) == ends_in_escort(timing, stop)
+    and if timing is :too_late { next is :too_late }
+}
+
+spec fn ends_in_escort(timing: Timing, stop: Stop) -> Bool {
+  timing is :after_escort or (timing is :due(_) and stop is :escort(_))
+}
+
+spec fn start_of(time: Time) -> Int { (time.hour - 1) * 60 + time.minute }
+
+spec fn end_of(time: Time, stop: Stop) -> Int {
+  start_of(time) + if stop is :walk(_) { 0 } else { 10 }
+}

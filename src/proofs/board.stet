@@ -26,7 +26,10 @@ pub proof fn boards_agree(id: Str, one: Exercise, other: Exercise) {
   }
 
   prove first.households == second.households
-  prove every at, volunteer in first.volunteers { volunteer == second.volunteers[at] }
+  prove every at, volunteer in first.volunteers { volunteer == second.volunteers[at] } by {
+    volunteers_agree(VolunteerId(at), one, other)
+  }
+
   prove first.volunteers == second.volunteers
 }
 
@@ -41,4 +44,15 @@ proof fn households_agree(party: Party, twin: Party, one: Storm, other: Storm) {
   require household_view(party, one) returns _, household_view(twin, other) returns _
 
   claim household_view(party, one) == household_view(twin, other)
+}
+
+proof fn volunteers_agree(id: VolunteerId, one: Exercise, other: Exercise) {
+  require secrecy.differ_only_in_secrets(one, other), 0 <= Int(id) < one.seats.size
+  require volunteer_view(id, one) returns _, volunteer_view(id, other) returns _
+
+  claim volunteer_view(id, one) == volunteer_view(id, other)
+
+  if not one.storm.census.is_over() {
+    timetable.timetables_agree(one, other, id, one.seats[Int(id)]?.round else [])
+  }
 }
