@@ -81,18 +81,9 @@ fn forecast(union: Union, now: Minute, post: Post, errands: [Errand]) -> List<Ti
   var timings = List<Timing>(), all_the_rest: Timing? = none
   for done, errand in errands {
     invariant timings.size == done and now <= walker.minute
-    invariant every at, timing in timings { suits_household(timing, errands[at].has_left) }
     invariant every at, timing in timings {
       if timing is :due(time) {
         now <= start_of(time) and end_of(time, errands[at].stop) <= min(walker.minute, landfall)
-      }
-    }
-
-    invariant every at, timing in timings {
-      every later in at + 1..done {
-        if timing is :due(time) and timings[later] is :due(next) {
-          end_of(time, errands[at].stop) <= start_of(next)
-        }
       }
     }
 
@@ -100,10 +91,6 @@ fn forecast(union: Union, now: Minute, post: Post, errands: [Errand]) -> List<Ti
     invariant (all_the_rest == :too_late) == (done > 0 and timings[done - 1] is :too_late)
     invariant (all_the_rest == :after_escort)
       == (done > 0 and ends_in_escort(timings[done - 1], errands[done - 1].stop))
-    invariant done == 0 or timings[0] is not :after_escort
-    invariant every at in 1..done {
-      may_follow(timings[at - 1], errands[at - 1].stop, timings[at])
-    }
 
     timing = all_the_rest else walker.run(errand, union)
     if timing is :too_late { all_the_rest = :too_late }

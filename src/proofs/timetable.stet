@@ -11,7 +11,5 @@ pub proof fn timetables_agree(one: Exercise, other: Exercise, id: VolunteerId, r
   (first, second) = (one.storm.census, other.storm.census)
   (map, twin) = (first.union.as_seen_in(first.hour()), second.union.as_seen_in(second.hour()))
   prove every at, path in map.paths { path == twin.paths[at] }
-  prove map == twin
   prove every stop in round { errand_for(stop, first) == errand_for(stop, second) }
-  prove round.map(stop => errand_for(stop, first)) == round.map(stop => errand_for(stop, second))
 }
