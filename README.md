@@ -42,7 +42,7 @@ This plays a workshop, which doesn't wait a day between hours:
 | `POST /logout`, `DELETE /me` | a member | Ends the session, or deletes the account |
 | `POST /exercises` | a member, who becomes its trainer | Takes `title`, and optionally `pace` (`daily` or `workshop`), `seed` and `households_per_village` (3 to 20, or else 8) |
 | `GET /exercises` | a member | Lists those that they train or volunteer in |
-| `GET /exercises/:id` | the team | The board: places, paths, households, and everyone's position and round |
+| `GET /exercises/:id` | the team | The board: places, paths, households, and everyone's position, round and timetable |
 | `DELETE /exercises/:id` | the trainer | Deletes it |
 | `GET /exercises/:id/invitation` | the trainer | The `code` to give to volunteers |
 | `POST /exercises/:id/volunteers` | a member who has the `code` | Joins the team |
@@ -87,6 +87,32 @@ One flag flies in hours 1 and 2, two in hours 3 to 5, and three after that. So e
 weak, but low paths flood in hour 4 or 5, and middle ones in hours 6 to 8. Relatives phone as they
 leave, until the network fails after hour 4. Without directions, a household makes for the
 nearest shelter, and learns that it's full, or that a path has flooded, only by getting there.
+
+### Timetables
+
+Until landfall, each volunteer on the board has a `timetable`, with an entry for each stop of their
+`round`, in order. It's the first of these that fits:
+
+| Entry | What it means |
+|-|-|
+| `{"is": "after_escort"}` | They're escorting now, or an earlier stop is an escort that's due, so no time can be given |
+| `{"is": "too_late"}` | Landfall comes before they can make or skip it, or an earlier stop is too late |
+| `{"is": "not_needed"}` | Its household has already left |
+| `{"is": "no_way"}` | They can expect to skip it, for want of a dry way |
+| `{"is": "due", "hour": 1, "minute": 20}` | They can expect to make it in that turn, as a report would time it |
+
+A walk is due when they stand at its place. One that ends just at landfall is in time, at hour 9,
+minute 0. They finish any path that's under way, and then go path by path, as in the storm. So they may
+set out for a stop and be cut off partway, which costs the walking that they did for it.
+
+A timetable is a forecast, worked out afresh for each board. Trust it this far:
+- **In the hour being planned,** a stop that's due is made at just that time, unless the round changes,
+  or a household on it leaves or is offered another escort. Each round is timed alone, and households
+  that are at home are taken to stay there.
+- **In the next hour,** the same goes, since paths where the water is `rising` are taken to flood then.
+- **After that, it knows of no more floods.** A path that the board shows as `dry` is taken to stay dry,
+  however low it is. So a stop that's due two or more hours ahead may come at another time, or be cut
+  off. Don't count on it for the way back, and read the board again each hour.
 
 ### Directions
 
@@ -170,6 +196,18 @@ them only as it arrives; that it keeps walking, at its own pace, and chooses its
 it has met itself; and that the board shows everyone where they are. Only examples show that megaphones
 alone aren't enough to do well.
 
+### Timetables
+
+Proved: there's an entry for each stop. A stop that's due isn't in the past, and is over by landfall and
+before any later one is due. A household at home is never `not_needed`, and one that has left is never
+`due` or `no_way`. `after_escort` is given just where the table above says, and every stop after one
+that's too late is too late.
+
+Only tested: the times themselves, and when a stop is `no_way` or the first to be `too_late`, by playing
+each round of random storms alone, with the storm's own code; that a stop that's due in the hour being
+planned is made at that time, with the whole team playing; and that the board has each volunteer's own
+timetable, until landfall.
+
 ### Saved exercises
 
 Proved for every route and job, taking the store's word for how it keeps rows, and checked again at
@@ -199,8 +237,9 @@ volunteers; and that an hour that's due does get played, through crashes and out
 
 Proved: take two exercises with the same events so far, which differ only in their seed, their code,
 floods more than an hour ahead, or the doubt, trust and relatives of households that nobody has called
-on. They give the same board, the same reports and the same entry in the list. They refuse the same
-reports and rounds in the same words, and the same new volunteers, once their code has been accepted.
+on. They give the same board, timetables included, the same reports and the same entry in the list. They
+refuse the same reports and rounds in the same words, and the same new volunteers, once their code has
+been accepted.
 
 That proof, in src/secrecy.stet, stops at the functions that make those replies. That no route adds a
 secret on the way out is tested, by comparing all that a volunteer is sent by two such servers.
