@@ -174,27 +174,32 @@ Proved, for every storm:
   within earshot or a visit to that house. A departure counts only if it really happened, and was in
   the same village, phoned in by relatives or told at the door.
 - A megaphone, a visit or an offer of an escort gets into the record only if the volunteer that it
-  names had that stop on their round, with the same shelter or none, and was in that village as the turn
-  began. A household that's called on is at home, and word of its relatives is true.
+  names had that stop on their round, and was in that village as the turn began. It gives just the
+  directions that the stop had.
+- A household that's called on is at home. It's told that its relatives have left only if they have.
 - A household knows only of directions that it's recorded as hearing. Those came from a stop in that
   turn: at its door, by a megaphone within earshot of its home, or by one in the village where it stands
   on its way, if it isn't stranded.
 - Giving and hearing directions adds nothing to a household's reasons to leave or to stay.
 - A household that needs an escort has one for as long as it's on a path.
-- A household at home is recorded as skipped only by a volunteer who is at its door, and only if it
-  has an escort as that turn ends.
+- A report says `not_needed` of a household at home only if the volunteer is at its door, and it has an
+  escort as that turn ends. That doesn't cover a stop that's skipped for want of a dry way.
 - No resident is lost or added. Each is counted once, at home, on a path or in a shelter, and no
   shelter holds more than its capacity.
 - No household or volunteer steps onto a flooded path.
 - Playing a turn never rewrites earlier events, and gives each new one that turn's time.
 
-A storm in which nothing happened would meet all of those. So these are tested, against plain models
-of whole storms: that a persuaded household does leave; that volunteers make their stops, in order,
-one a turn and by the quickest dry way; that the floods and full shelters in the record were really
-met; that a household hears the directions that reach it, keeps the right ones, and on its way hears
-them only as it arrives; that it keeps walking, at its own pace, and chooses its way by those and by what
-it has met itself; and that the board shows everyone where they are. Only examples show that megaphones
-alone aren't enough to do well.
+A storm in which nothing happened would meet all of those. So these are only tested, against plain
+models of whole storms:
+- A persuaded household does leave.
+- Volunteers make their stops in order, one a turn, and go by the quickest dry way.
+- The floods and full shelters in the record were really met.
+- A household hears the directions that reach it, and keeps the right ones. On its way, it hears them
+  only as it arrives in a village.
+- It keeps walking at its own pace, and chooses its way by its directions and what it has met itself.
+- The board shows everyone where they are.
+
+Only examples show that megaphones alone aren't enough to do well.
 
 ### Timetables
 
@@ -229,7 +234,8 @@ the job that plays an hour that's due.
 
 Checked at each save, and not proved: a member is in at most 200 exercises.
 
-Only tested: that each route asks for the right kind of caller, and accepts a fair request; that
+Only tested: that only the trainer can read the code and the debrief, and the debrief only after
+landfall; that each other route asks for the right kind of caller, and accepts a fair request; that
 removing a volunteer changes the code; that someone who comes back is let in; the limit of 50
 volunteers; and that an hour that's due does get played, through crashes and outages.
 
@@ -247,16 +253,26 @@ Neither covers how long a reply takes, what the team can infer from who leaves, 
 
 ### The debrief
 
-Proved: it lists as having stayed just the households that are at home. Each remedy, given in the turn
-before the last chance that's shown, is enough by the table of weights above, on top of what the
-household had really heard by then. It names only trusted neighbors, and asks for an escort just when
-one is needed. There's at least one, unless the household's doubt outweighs a warning at the door and
-all of its trusted neighbors together. Its `reason` is the first of the five that fits, at the last
-chance that's shown, so no household that a warning reached is called `never_warned`.
+Proved, taking each last chance as it's shown:
+- It lists as having stayed just the households that are at home.
+- Each lesson in `would_have_left_with` is enough to persuade the household, by the table of weights
+  above. That takes all of the lesson's `remedies` together, in the turn before the last chance, on top
+  of what the household had really heard by then.
+- A lesson names only trusted neighbors, and asks for an escort just when one is needed.
+- There's at least one lesson, unless the household's doubt outweighs a warning at the door and all of
+  its trusted neighbors together.
+- The `reason` is the first of the five that fits, so no household that a warning reached is called
+  `never_warned`.
 
-Only tested: that a household that set out at its last chance would be let in, and that no later turn
-would do, by walking it from each turn of random storms with the storm's own code; that
-`would_have_reached` has just the shelters that would have taken a household, in the same way; that no
-invented household is too stubborn for a remedy once two flags fly; that the household really sets out
-when the storm is replayed with a remedy; that remedies have nothing to spare; and the wording and the
-rest of the debrief.
+None of that says that the team could have brought a lesson about, or that the household would then have
+reached shelter. A neighbor who leaves first may take its room.
+
+Only tested:
+- A household that set out at its last chance would be let in, with everyone else doing as they really
+  did, and no later turn would do. The test walks it from each turn of random storms, with the storm's
+  own code.
+- `would_have_reached` has just the shelters that would have taken a household, in the same way.
+- No invented household is too stubborn for a lesson once two flags fly.
+- The household really sets out when the storm is replayed with a lesson.
+- A lesson has no remedy to spare.
+- The wording, and the rest of the debrief.
