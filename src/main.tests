@@ -310,6 +310,36 @@ test "the debrief lists the shelters that a stranded household would have reache
   })
 }
 
+// All day, Bo in Hatkhola and Cy in Uttar Para each send households to the other's shelter.
+fn debrief_of_clashing_directions(seed: Int) -> Reply {
+  (ann, bo, exercise) = seeded_team(seed)
+  cy = sign_up("cy")
+  expect enroll(ann, exercise, cy).status() == 201
+  for hour in 1..=8 {
+    for (volunteer, call) in [
+      (bo, `{"do":"megaphone","place":4,"shelter":8}`),
+      (cy, `{"do":"megaphone","place":5,"shelter":7}`),
+    ] {
+      expect plan(volunteer, exercise, hour, List.filled(6, call).join(",")).status() == 204
+    }
+
+    expect play(ann, exercise, hour).status() == 200
+  }
+
+  ann.get("{exercise}/debrief")
+}
+
+test "the debrief says which households no turn would have saved" with scenarios {
+  with_server(() => {
+    debrief = debrief_of_clashing_directions(3)
+    expect debrief.int_at("stayed.size") == 18
+    expect debrief.json_at("stayed.12.last_chance") == `{"hour":8,"minute":50}`
+    for id in 0..18 {
+      expect debrief.json_at("stayed.{id}.no_turn_works") == "{9 <= id <= 14}"
+    }
+  })
+}
+
 test "the board has a timetable for each volunteer, until landfall" with scenarios {
   with_server(() => {
     (ann, bo, exercise) = seeded_team(3)
