@@ -1,3 +1,4 @@
+import json
 import random
 import ./census { Census }
 import ./debrief
@@ -160,17 +161,20 @@ fn History.last_way_in(self, household: Household, is_room_assumed: Bool) -> Int
 
 fn minute_of(time: debrief.Time) -> Int { (time.hour - 1) * 60 + time.minute }
 
-test "a household that set out at its last chance would be let in, and no later turn would do" (
+test "a last chance is the last turn that gets a household in, unless the debrief says none does" (
   seed: u32,
 ) {
   history = random_history(seed)
-  for told in debrief.debrief(samples.exercise_of(history.storm)).stayed {
+  whole = debrief.debrief(samples.exercise_of(history.storm))
+  sent = json.parse(json.encode(whole))
+  for at, told in whole.stayed {
     household = history.storm.census.party(told.household.id).household
     shown = minute_of(told.last_chance)
-    if history.last_way_in(household, is_room_assumed: false) is some(latest) {
-      expect shown == latest
+    latest = history.last_way_in(household, is_room_assumed: false)
+    if sent.at("stayed").item(at).at("no_turn_works").opt_bool() == true {
+      expect latest is none and history.last_way_in(household, is_room_assumed: true) == shown
     } else {
-      expect history.last_way_in(household, is_room_assumed: true) == shown
+      expect latest == shown
     }
   }
 }
