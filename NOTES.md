@@ -18,7 +18,7 @@
    household that nobody has called on.
 9. A household that set out at the last chance shown, with the directions that it had heard and would
    hear on its way, and with everyone else doing as they really did, would be in a shelter by landfall,
-   and no later turn would do. The one exception is where no turn works.
+   and no later turn would do. The one exception is where no turn works, and the debrief says so.
 10. The debrief never says `never_warned` of a household that a warning reached.
 11. A household acts only on directions that could have reached it, and they add nothing to its
     reasons to leave.

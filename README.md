@@ -141,7 +141,8 @@ and been let into a shelter by landfall. Arriving in the storm's last turn count
 - Everyone else does as they really did. A shelter lets it in if there was room for all of it at the
   end of the turn in which it arrives, after all who really came in that turn.
 - The storm's first turn is never a last chance. If no other turn works, every shelter is taken to
-  have room, and the household to hear no directions at all.
+  have room, and the household to hear no directions at all. `no_turn_works` is true just then, and
+  means that leaving at the last chance wouldn't really have got it to shelter.
 
 Its `weighing` is as that turn began. Each lesson in `would_have_left_with` comes in the turn before,
 and goes by the flags of that earlier turn. A lesson can move others too, which the last chance leaves
@@ -269,8 +270,8 @@ reached shelter. A neighbor who leaves first may take its room.
 
 Only tested:
 - A household that set out at its last chance would be let in, with everyone else doing as they really
-  did, and no later turn would do. The test walks it from each turn of random storms, with the storm's
-  own code.
+  did, and no later turn would do. Where the debrief says `no_turn_works`, none does. The test walks it
+  from each turn of random storms, with the storm's own code.
 - `would_have_reached` has just the shelters that would have taken a household, in the same way.
 - No invented household is too stubborn for a lesson once two flags fly.
 - The household really sets out when the storm is replayed with a lesson.

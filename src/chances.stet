@@ -15,14 +15,18 @@ type Closings = Map<PlaceId, Minute>
 // For each turn, the stops that gave directions in it.
 type Given = Map<Minute, List<Event>>
 
-// The last turn in which the household could have set out and been let into a shelter by landfall,
-// with everyone else doing as they really did. If there's none, every shelter is taken to have
-// room, and the household to hear no directions.
-pub fn last_chance(household: Household, storm: Storm) -> Minute {
+// `minute` is the last turn in which a household could have set out and been let into a shelter by
+// landfall, with everyone else doing as they really did. If no turn works, every shelter is taken
+// to have room, and the household to hear no directions.
+pub data LastChance { minute: Minute, no_turn_works: Bool }
+
+pub fn last_chance(household: Household, storm: Storm) -> LastChance {
   union = storm.census.union
-  latest_start(household, union, closings_for(household, storm), storm.log)
+  real = latest_start(household, union, closings_for(household, storm), storm.log)
+  minute = real
     else latest_start(household, union, Closings(), [])
     else panic("the floods leave every village time to go")
+  LastChance { minute, no_turn_works: real is none }
 }
 
 // The shelters that would have let the household in by landfall, had it been directed there in the

@@ -1,4 +1,3 @@
-import json
 import random
 import ./census { Census }
 import ./debrief
@@ -21,18 +20,20 @@ fn one_shelter_storm(stayer: Household, warned: Size) -> Storm {
 test "a last chance gets the whole household in before the room is taken" {
   (residents, last) = each((1, 470), (2, 200), (4, 200))
   stayer = Household { ..family(0, 6), village: 1, residents }
-  expect last_chance(stayer, one_shelter_storm(stayer, 20)) == last
+  expect last_chance(stayer, one_shelter_storm(stayer, 20)).minute == last
 }
 
 test "where only the first turn works, or none does, every shelter is taken to have room" {
-  (residents, warned, last) = each((2, 1, 10), (2, 0, 470), (5, 20, 470))
+  (residents, warned, last, no_turn_works) =
+    each((2, 1, 10, false), (2, 0, 470, true), (5, 20, 470, true))
   stayer = Household { ..family(0, 6), village: 1, residents }
-  expect last_chance(stayer, one_shelter_storm(stayer, warned)) == last
+  chance = last_chance(stayer, one_shelter_storm(stayer, warned))
+  expect chance.minute == last and chance.no_turn_works == no_turn_works
 }
 
 test "floods still count where every shelter is taken to have room" {
   stayer = Household { ..family(0, 6), residents: 5 }
-  expect last_chance(stayer, one_shelter_storm(stayer, 0)) == 110
+  expect last_chance(stayer, one_shelter_storm(stayer, 0)).minute == 110
 }
 
 test "where no turn works, the household is taken to have heard no directions" {
@@ -44,7 +45,7 @@ test "where no turn works, the household is taken to have heard no directions" {
   var storm = Storm(union, [stayer])
   _ = storm.add_volunteer(1)
   for _ in 0..8 { play_hour(edit storm, edit plans) }
-  expect last_chance(stayer, storm) == last
+  expect last_chance(stayer, storm).minute == last
 }
 
 test "directions in an hour's last turn don't tell a household that's leaving of the next's floods" {
@@ -165,13 +166,11 @@ test "a last chance is the last turn that gets a household in, unless the debrie
   seed: u32,
 ) {
   history = random_history(seed)
-  whole = debrief.debrief(samples.exercise_of(history.storm))
-  sent = json.parse(json.encode(whole))
-  for at, told in whole.stayed {
+  for told in debrief.debrief(samples.exercise_of(history.storm)).stayed {
     household = history.storm.census.party(told.household.id).household
     shown = minute_of(told.last_chance)
     latest = history.last_way_in(household, is_room_assumed: false)
-    if sent.at("stayed").item(at).at("no_turn_works").opt_bool() == true {
+    if told.no_turn_works {
       expect latest is none and history.last_way_in(household, is_room_assumed: true) == shown
     } else {
       expect latest == shown

@@ -49,11 +49,13 @@ pub data Caught {
 pub type Reason = never_warned | warned_too_late | not_persuaded | persuaded_too_late | no_escort
 
 // `weighing` is as it stood at the household's last chance to leave. Any one of
-// `would_have_left_with` would have been enough.
+// `would_have_left_with` would have been enough. If `no_turn_works`, leaving then wouldn't have got
+// it to shelter.
 pub data Stayer {
   household: Who,
   reason: Reason,
   last_chance: Time,
+  no_turn_works: Bool,
   weighing: Weighing,
   would_have_left_with: List<Lesson>,
 }
@@ -192,7 +194,8 @@ spec fn was_warned(household: Household, log: [Event]) -> Bool {
 fn stayer(household: Household, storm: Storm) -> Stayer {
   claim result.explains(household, storm)
 
-  last = chances.last_chance(household, storm)
+  chance = chances.last_chance(household, storm)
+  last = chance.minute
   known = known_before(household, storm.log, last)
   weighing = mind_of(household, known).weigh(household)
   reason = reason_for(weighing, mind_of(household, storm.log).weigh(household))
@@ -207,6 +210,7 @@ fn stayer(household: Household, storm: Storm) -> Stayer {
     household: who(household, storm),
     reason,
     last_chance: time_of(last),
+    no_turn_works: chance.no_turn_works,
     weighing,
     would_have_left_with: lessons,
   }

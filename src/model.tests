@@ -130,7 +130,7 @@ test "everyone who stayed has a remedy, which the model finds enough and no more
   storm = samples.random_storm(seed)
   for party in storm.census.parties.filter(party => party.whereabouts is :home) {
     household = party.household
-    last = chances.last_chance(household, storm)
+    last = chances.last_chance(household, storm).minute
     var heard = Heard {}, gone = List<HouseholdId>()
     for event in storm.log.filter(event => event.minute < last) {
       heard.add(household, event, storm.census)
