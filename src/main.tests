@@ -340,6 +340,17 @@ test "the debrief says which households no turn would have saved" with scenarios
   })
 }
 
+test "the debrief shows how long a household would have had without the team's directions"
+    with scenarios {
+  with_server(() => {
+    debrief = debrief_of_clashing_directions(3)
+    expect debrief.text_at("stayed.17.reason") == "warned_too_late"
+    expect debrief.json_at("stayed.17.last_chance") == `{"hour":1,"minute":20}`
+    expect debrief.json_at("stayed.17.last_chance_without_directions") == `{"hour":8,"minute":50}`
+    expect not debrief.json_at("stayed.15").contains("last_chance_without_directions")
+  })
+}
+
 test "the board has a timetable for each volunteer, until landfall" with scenarios {
   with_server(() => {
     (ann, bo, exercise) = seeded_team(3)
