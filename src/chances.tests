@@ -1,3 +1,4 @@
+import json
 import random
 import ./census { Census }
 import ./debrief
@@ -139,9 +140,14 @@ fn History.send_out(
   none
 }
 
-// Where room is assumed, the household hears no directions.
-fn History.gets_in(self, household: Household, start: Int, is_room_assumed: Bool) -> Bool {
-  if is_room_assumed { return @send_out(household, start, [], [], true) is not none }
+// What's taken to be different from the real storm.
+type Supposing = as_it_was | no_directions | room_and_no_directions
+
+fn History.gets_in(self, household: Household, start: Int, supposing: Supposing) -> Bool {
+  if supposing is not :as_it_was {
+    return @send_out(household, start, [], [], supposing is :room_and_no_directions) is not none
+  }
+
   heard = @storm.log.filter_map(event => match event.what {
     :directed(id, shelter) if id == household.id and event.minute < start =>
       some(Event { minute: event.minute, what: :directed(0, shelter) })
@@ -152,9 +158,9 @@ fn History.gets_in(self, household: Household, start: Int, is_room_assumed: Bool
   @send_out(household, start, heard, calls, false) is not none
 }
 
-fn History.last_way_in(self, household: Household, is_room_assumed: Bool) -> Int? {
+fn History.last_way_in(self, household: Household, supposing: Supposing) -> Int? {
   for turn in reverse 1..48 {
-    if @gets_in(household, turn * 10, is_room_assumed) { return turn * 10 }
+    if @gets_in(household, turn * 10, supposing) { return turn * 10 }
   }
 
   none
@@ -169,12 +175,34 @@ test "a last chance is the last turn that gets a household in, unless the debrie
   for told in debrief.debrief(samples.exercise_of(history.storm)).stayed {
     household = history.storm.census.party(told.household.id).household
     shown = minute_of(told.last_chance)
-    latest = history.last_way_in(household, is_room_assumed: false)
+    latest = history.last_way_in(household, :as_it_was)
     if told.no_turn_works {
-      expect latest is none and history.last_way_in(household, is_room_assumed: true) == shown
+      expect latest is none and history.last_way_in(household, :room_and_no_directions) == shown
     } else {
       expect latest == shown
     }
+  }
+}
+
+test "the debrief shows a last chance without directions just where they cost the household time" (
+  seed: u32,
+) {
+  history = random_history(seed)
+  whole = debrief.debrief(samples.exercise_of(history.storm))
+  sent = json.parse(json.encode(whole))
+  for at, told in whole.stayed {
+    household = history.storm.census.party(told.household.id).household
+    time = sent.at("stayed").item(at).at("last_chance_without_directions")
+    shown = if time.at("hour").opt_int() is some(hour) {
+      some(minute_of(debrief.Time { hour, minute: time.at("minute").int() }))
+    } else {
+      none
+    }
+
+    real = history.last_way_in(household, :as_it_was)
+    undirected = history.last_way_in(household, :no_directions)
+    did_cost = undirected is some(later) and (real is none or (real is some(last) and last < later))
+    expect shown == if did_cost { undirected } else { none }
   }
 }
 
