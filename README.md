@@ -144,9 +144,15 @@ and been let into a shelter by landfall. Arriving in the storm's last turn count
   have room, and the household to hear no directions at all. `no_turn_works` is true just then, and
   means that leaving at the last chance wouldn't really have got it to shelter.
 
-Its `weighing` is as that turn began. Each lesson in `would_have_left_with` comes in the turn before,
-and goes by the flags of that earlier turn. A lesson can move others too, which the last chance leaves
-out: a neighbor who goes ahead of the household, or follows it, might have taken the room.
+`last_chance_without_directions` is the last turn that would have got it in, had it heard no directions
+at home or on its way. Its pace, the real room, everyone else and the first turn are as above. It's
+shown only if there's such a turn, and either that's later than `last_chance` or `no_turn_works` is
+true. So it marks the households that the team's directions cost time.
+
+Its `weighing` is as the turn of its `last_chance` began. Each lesson in `would_have_left_with` comes in
+the turn before, and goes by the flags of that earlier turn. A lesson can move others too, which the
+last chance leaves out: a neighbor who goes ahead of the household, or follows it, might have taken the
+room.
 
 Its `reason` is the first of these that fits:
 
@@ -272,6 +278,8 @@ Only tested:
 - A household that set out at its last chance would be let in, with everyone else doing as they really
   did, and no later turn would do. Where the debrief says `no_turn_works`, none does. The test walks it
   from each turn of random storms, with the storm's own code.
+- `last_chance_without_directions` is the right turn, and is shown just where it should be, in the same
+  way.
 - `would_have_reached` has just the shelters that would have taken a household, in the same way.
 - No invented household is too stubborn for a lesson once two flags fly.
 - The household really sets out when the storm is replayed with a lesson.

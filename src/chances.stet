@@ -18,15 +18,27 @@ type Given = Map<Minute, List<Event>>
 // `minute` is the last turn in which a household could have set out and been let into a shelter by
 // landfall, with everyone else doing as they really did. If no turn works, every shelter is taken
 // to have room, and the household to hear no directions.
-pub data LastChance { minute: Minute, no_turn_works: Bool }
+pub data LastChance {
+  minute: Minute,
+  no_turn_works: Bool,
+  without_directions: Minute?,  // It's there only if they cost the household time.
+}
 
 pub fn last_chance(household: Household, storm: Storm) -> LastChance {
   union = storm.census.union
-  real = latest_start(household, union, closings_for(household, storm), storm.log)
+  closings = closings_for(household, storm)
+  real = latest_start(household, union, closings, storm.log)
   minute = real
     else latest_start(household, union, Closings(), [])
     else panic("the floods leave every village time to go")
-  LastChance { minute, no_turn_works: real is none }
+  has_directions = storm.log.any(event => event.shelter is not none)
+  undirected = if has_directions { latest_start(household, union, closings, []) } else { real }
+  did_directions_cost = real is none or (undirected is some(start) and start > minute)
+  LastChance {
+    minute,
+    no_turn_works: real is none,
+    without_directions: if did_directions_cost { undirected } else { none },
+  }
 }
 
 // The shelters that would have let the household in by landfall, had it been directed there in the

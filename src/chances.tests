@@ -1,4 +1,3 @@
-import json
 import random
 import ./census { Census }
 import ./debrief
@@ -188,17 +187,9 @@ test "the debrief shows a last chance without directions just where they cost th
   seed: u32,
 ) {
   history = random_history(seed)
-  whole = debrief.debrief(samples.exercise_of(history.storm))
-  sent = json.parse(json.encode(whole))
-  for at, told in whole.stayed {
+  for told in debrief.debrief(samples.exercise_of(history.storm)).stayed {
     household = history.storm.census.party(told.household.id).household
-    time = sent.at("stayed").item(at).at("last_chance_without_directions")
-    shown = if time.at("hour").opt_int() is some(hour) {
-      some(minute_of(debrief.Time { hour, minute: time.at("minute").int() }))
-    } else {
-      none
-    }
-
+    shown = told.last_chance_without_directions.map(time => minute_of(time))
     real = history.last_way_in(household, :as_it_was)
     undirected = history.last_way_in(household, :no_directions)
     did_cost = undirected is some(later) and (real is none or (real is some(last) and last < later))

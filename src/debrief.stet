@@ -56,6 +56,7 @@ pub data Stayer {
   reason: Reason,
   last_chance: Time,
   no_turn_works: Bool,
+  last_chance_without_directions: Time?,
   weighing: Weighing,
   would_have_left_with: List<Lesson>,
 }
@@ -211,6 +212,7 @@ fn stayer(household: Household, storm: Storm) -> Stayer {
     reason,
     last_chance: time_of(last),
     no_turn_works: chance.no_turn_works,
+    last_chance_without_directions: chance.without_directions.map(minute => time_of(minute)),
     weighing,
     would_have_left_with: lessons,
   }

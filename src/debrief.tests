@@ -120,6 +120,51 @@ test "directions in the turn of a last chance come too late to spoil it" {
   expect told.about(12).last_chance == last
 }
 
+fn Stayer.chances(self) -> (Time, Time?) { (@last_chance, @last_chance_without_directions) }
+
+// All day, one volunteer in Hatkhola and one in Uttar Para each call directions to the other's
+// shelter.
+fn with_clashing_directions(seed: u32) -> Debrief {
+  team = [megaphone(4, 8), megaphone(5, 7)].map(
+    call => List.filled_by(8, i => (i + 1, List.filled(6, call)))
+  )
+  debrief(samples.team_workshop(seed, team))
+}
+
+test "a last chance without directions is shown where it's later, or no turn works with them" {
+  told = with_clashing_directions(3)
+  expect told.about(17).chances() == (at(1, 20), some(at(8, 50)))
+  expect told.about(0).chances() == (at(4, 50), some(at(7, 10)))
+  expect told.about(12).chances() == (at(8, 50), some(at(8, 50)))
+  expect told.about(14).chances() == (at(8, 40), some(at(8, 40)))
+  expect told.about(3).chances() == (at(3, 50), none)
+  expect told.about(15).chances() == (at(8, 50), none)
+}
+
+test "a household that directions left with no lesson is shown to have had time without them" {
+  told = with_clashing_directions(10)
+  expect told.about(15).chances() == (at(1, 20), some(at(8, 50)))
+  expect told.about(15).lessons().is_empty() and not told.about(15).no_turn_works
+  expect told.about(17).chances() == (at(1, 20), some(at(8, 40)))
+}
+
+test "directions at one door cost only that household time" {
+  told = debrief(workshop(4, [(1, [visit(12, :warning, 8)])]))
+  expect told.about(12).chances() == (at(8, 30), some(at(8, 50)))
+  expect told.about(13).chances() == (at(8, 50), none)
+}
+
+test "with no rounds, a turn works for every household, and directions cost none of them time" {
+  for told in debrief(workshop(4, [])).stayed {
+    expect told.last_chance_without_directions is none and not told.no_turn_works
+  }
+}
+
+test "there's no last chance without directions where they helped" {
+  told = debrief(workshop(10, [(1, [walk(0)]), (3, visits(0, 8) + [megaphone(2, 7)])]))
+  expect told.about(7).chances() == (at(6, 50), none)
+}
+
 test "a household that's first warned after its last chance was warned too late" {
   told = debrief(workshop(4, [(1, [walk(1)]), (5, [visit(3)])]))
   expect told.about(3).reason == :warned_too_late
