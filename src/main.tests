@@ -2,9 +2,12 @@
 import json
 import random
 import tasks
+import time
 import server/access_test { Customer }
 import server/request_search
-import server/scenarios { Reply, TestClient, anonymous, as_user, day, kill, start, wait }
+import server/scenarios {
+  Reply, TestClient, anonymous, as_user, checkpoint, day, kill, move_clock, start, wait,
+}
 import server/two_worlds
 import server/verbs { Verbs }
 import ./exercise { Exercise }
@@ -452,6 +455,56 @@ test "days of outage cost the team no hours" with scenarios {
     wait(24h)
     expect bo.get(exercise).int_at("hour") == 3
     wait(2h)
+    expect bo.get(exercise).int_at("hour") == 4
+  })
+}
+
+// An hour after Ann plays hour 1, the clock is ten days ahead for a minute, in which hour 2 plays.
+fn team_after_a_wrong_clock() -> (TestClient, TestClient, Text) {
+  (ann, bo, exercise) = small_team("daily")
+  expect play(ann, exercise, 1).status() == 200
+  wait(1h)
+  move_clock(day * 10)
+  wait(1m)
+  move_clock(day * -10)
+  expect bo.get(exercise).int_at("hour") == 3
+  (ann, bo, exercise)
+}
+
+fn time_to_next_hour(member: TestClient, exercise: Str) -> Duration {
+  due = time.parse(member.get(exercise).text_at("next_hour_at")) else panic("it's a time")
+  due - Moment.from_ms(checkpoint().at)
+}
+
+test "the trainer can play an hour that a wrong clock has put off, and the next is a day later"
+    with scenarios {
+  with_server(() => {
+    (ann, bo, exercise) = team_after_a_wrong_clock()
+    refused = play(bo, exercise, 3)
+    expect refused.status() == 403 and refused.text_at("error") == "not_trainer"
+    expect play(ann, exercise, 4).text_at("error") == "wrong_hour"
+
+    report = play(ann, exercise, 3)
+    expect report.status() == 200 and report.body == bo.get("{exercise}/hours/3").body
+    expect day - 1s < time_to_next_hour(bo, exercise) <= day
+    too_soon = play(ann, exercise, 4)
+    expect too_soon.status() == 409 and too_soon.text_at("error") == "plays_by_itself"
+
+    wait(23h + 59m)
+    expect bo.get(exercise).int_at("hour") == 4
+    wait(2m)
+    expect bo.get(exercise).int_at("hour") == 5
+  })
+}
+
+test "an hour that a wrong clock has put off plays by itself, if the trainer waits" with scenarios {
+  with_server(() => {
+    (ann, bo, exercise) = team_after_a_wrong_clock()
+    wait(time_to_next_hour(bo, exercise) - 36h)
+    expect play(ann, exercise, 3).text_at("error") == "plays_by_itself"
+    wait(35h + 59m)
+    expect bo.get(exercise).int_at("hour") == 3
+    wait(2m)
     expect bo.get(exercise).int_at("hour") == 4
   })
 }
