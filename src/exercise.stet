@@ -102,6 +102,9 @@ pub fn Exercise.plan(edit self, volunteer: VolunteerId, take round: Round) {
 }
 
 pub fn Exercise.play_by_hand(edit self, hour: Int, now: Moment) {
+  // Whatever the clock has done, a trainer who asks is never left with over 36 hours to wait.
+  claim if (old self).hour() == hour and @next_hour_at is some(due) { due <= now + 36h }
+
   @check_hour(hour)
   if @next_hour_at is not none { fail Refusal.plays_by_itself }
   @play_hour(now)
