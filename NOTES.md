@@ -12,7 +12,8 @@
 3. Every resident is always counted at home, on a path or in a shelter that has room.
 4. Nobody steps onto a path that has flooded.
 5. What the debrief says would have changed a household's mind really would have.
-6. A daily exercise plays one storm hour a day, and an hour that has been played never changes.
+6. A daily exercise plays one storm hour a day. Nobody plays an hour before its time, except its
+   trainer when it's more than 36 hours away. An hour that has been played never changes.
 7. Only my team sees our exercise, I'm only ever one of its volunteers, and nobody else plans my round.
 8. Before the debrief, no reply shows the seed, a flood more than an hour ahead, or the mind of a
    household that nobody has called on.

@@ -48,11 +48,15 @@ This plays a workshop, which doesn't wait a day between hours:
 | `POST /exercises/:id/volunteers` | a member who has the `code` | Joins the team |
 | `DELETE /exercises/:id/volunteers/:volunteer` | that volunteer, or the trainer | Leaves the team, or removes them and changes the `code` |
 | `PUT /exercises/:id/hours/:hour/round` | a volunteer | Replaces their round with up to 30 `stops` |
-| `POST /exercises/:id/hours/:hour/play` | the trainer | Plays the hour. In a daily exercise that's only hour 1, and the rest follow every 24 hours |
+| `POST /exercises/:id/hours/:hour/play` | the trainer | Plays the hour. In a daily exercise that's hour 1, and the rest follow every 24 hours |
 | `GET /exercises/:id/hours/:hour` | the team | What happened in an hour that has been played |
 | `GET /exercises/:id/debrief` | the trainer | The debrief, after landfall |
 
 A refusal looks like `{"error": "wrong_hour", "message": "…"}`.
+
+A clock that was wrong can leave a daily exercise's `next_hour_at` days away. While that's more than 36
+hours from now, the trainer may play the hour, and the next is then due 24 hours later. Otherwise they
+get `plays_by_itself`. If they leave it, the hour still plays at its set time.
 
 The same `seed` and size give the same union, for any trainer. So a volunteer can guess a small seed,
 by trying seeds in workshops of their own until the board matches, and learn the floods and minds in
@@ -228,16 +232,19 @@ each save:
   events and no volunteers, and its trainer, pace, seed, union and households never change.
 - The storm goes forward exactly an hour at a time, keeps its earlier events, and adds only that
   hour's. Between hours nobody moves, though a new volunteer may arrive at the office.
-- Only the trainer plays an hour that has no set time, and nobody plays one before its time. Each daily
-  hour but the last sets the next for at least a day after it was due, and 12 to 36 hours after it
-  was played.
+- Only the trainer plays an hour that has no set time, or is set for more than 36 hours away. Nobody
+  plays any other before its time.
+- Each daily hour but the last sets the next. If it was one of those that only the trainer plays, that's
+  for 24 hours later. Otherwise it's at least a day after it was due, and 12 to 36 hours after it was
+  played.
 - Members enroll only themselves and plan only their own round. Only they or the trainer can empty
   their seat. Playing an hour only takes stops off the front of each round.
 - A member can come back only to their own seat, and never takes a second. That leaves out seats that
   were saved before exercises recorded whose each one is.
 
 It's also proved that a saved exercise is only handed to its team, to someone with its code, or to
-the job that plays an hour that's due.
+the job that plays an hour that's due. And once a trainer's request to play the current hour reaches the
+exercise, its next hour is at most 36 hours away, whatever the clock has done.
 
 Checked at each save, and not proved: a member is in at most 200 exercises.
 

@@ -49,12 +49,20 @@ pub fn keeps_the_past(was: Exercise, now: Exercise) -> Bool {
 
 pub fn keeps_its_pace(was: Exercise, now: Exercise, user_id: Str, time: Moment) -> Bool {
   if not plays_an_hour(was, now) { return now.next_hour_at == was.next_hour_at }
-  may_play = if was.next_hour_at is some(due) { due <= time } else { user_id == was.trainer }
+
+  // An hour that's set for more than 36 hours away is the trainer's, like one with no set time.
+  set_time = if was.next_hour_at is some(due) and due <= time + 36h { some(due) } else { none }
+  may_play = if set_time is some(due) { due <= time } else { user_id == was.trainer }
   if not may_play { return false }
 
   has_next_day = was.pace is :daily and now.storm.census.minute < landfall
   next = now.next_hour_at else return not has_next_day
-  has_next_day and next >= (was.next_hour_at else time) + 24h and time + 12h <= next <= time + 36h
+  has_next_day
+    and if set_time is some(due) {
+      next >= due + 24h and time + 12h <= next <= time + 36h
+    } else {
+      next == time + 24h
+    }
 }
 
 pub fn keeps_its_code(was: Exercise, now: Exercise, user_id: Str) -> Bool {

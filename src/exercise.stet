@@ -106,7 +106,10 @@ pub fn Exercise.play_by_hand(edit self, hour: Int, now: Moment) {
   claim if (old self).hour() == hour and @next_hour_at is some(due) { due <= now + 36h }
 
   @check_hour(hour)
-  if @next_hour_at is not none { fail Refusal.plays_by_itself }
+  if @next_hour_at is some(due) and due <= now + 36h { fail Refusal.plays_by_itself }
+
+  // Only a wrong clock puts an hour further off than that, so the days are counted afresh from now.
+  @next_hour_at = none
   @play_hour(now)
 }
 
@@ -129,6 +132,8 @@ pub fn Exercise.play_hour(edit self, now: Moment) {
   claim if @next_hour_at is some(next) and (old @next_hour_at else now) <= now {
     next >= (old @next_hour_at else now) + 24h and now + 12h <= next <= now + 36h
   }
+
+  claim if @next_hour_at is some(next) and old @next_hour_at is none { next == now + 24h }
 
   var plans =
     @seats.map(seat => if seat is some(taken) { copy taken.round[..] } else { List<Stop>() })

@@ -66,7 +66,7 @@ test "only the trainer plays the first hour, one at a time, and none is taken ba
   )
 }
 
-test "a daily hour can't be played early, even by the trainer" {
+test "a daily hour that's near can't be played early, even by the trainer" {
   var before = State {}
   add_exercise(edit before, "ann", "0")
   change(edit before, exercise => exercise.play_hour(Moment.epoch()))
@@ -76,6 +76,23 @@ test "a daily hour can't be played early, even by the trainer" {
   change(edit after, exercise => exercise.play_hour(Moment.epoch() + after_start))
   saved_state.run_rules(before, after, edit tx)
   expect (tx.broken_rule is none) == is_due
+}
+
+test "only the trainer plays an hour that's over 36 hours away, and the next is a day later" {
+  var before = State {}
+  add_exercise(edit before, "ann", "0", ["bo"])
+  change(edit before, exercise => exercise.play_hour(Moment.epoch()))
+
+  (user, away, delay) = (each("ann", "bo", ""), each(36h, 36h + 1ms), each(23h, 24h, 25h))
+  now = Moment.epoch() + 24h - away
+  var after = copy before, tx = saved_state.fake_tx(user, now)
+  change(edit after, exercise => {
+    exercise.play_hour(now)
+    exercise.next_hour_at = now + delay
+  })
+
+  saved_state.run_rules(before, after, edit tx)
+  expect (tx.broken_rule is none) == (user == "ann" and away > 36h and delay == 24h)
 }
 
 test "a new exercise has no hours played, and nobody enrolled" {
