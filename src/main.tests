@@ -225,6 +225,27 @@ test "the debrief is the trainer's, once the storm is over" with scenarios {
   })
 }
 
+fn played_out(trainer: TestClient, exercise: Str) -> Reply {
+  for hour in 1..=8 { expect play(trainer, exercise, hour).status() == 200 }
+  trainer.get("{exercise}/debrief")
+}
+
+test "a seed has up to 53 bits, and the debrief shows it exactly" with scenarios {
+  with_server(() => {
+    ann = sign_up("ann")
+    for seed in ["0", "4294967296", "9007199254740991"] {
+      created = ann.post("/exercises", `{"title":"Drill","pace":"workshop","seed":` + seed + "}")
+      expect created.status() == 201
+      expect played_out(ann, "/exercises/{created.text_at("id")}").json_at("seed") == seed
+    }
+
+    for seed in ["9007199254740992", "-1"] {
+      refused = ann.post("/exercises", `{"title":"Drill","seed":` + seed + "}")
+      expect refused.status() == 400 and refused.text_at("field") == "seed"
+    }
+  })
+}
+
 test "a round with a mistake is refused whole, and the stop is named" with scenarios {
   with_server(() => {
     (_, bo, exercise) = small_team()
