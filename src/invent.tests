@@ -3,6 +3,22 @@ test "a seed always gives the same union, and another seed gives another" {
   expect scenario(7, 8).households != scenario(8, 8).households
 }
 
+// Each household's doubt, and then the hour in which each path floods.
+fn secrets_of(seed: u32) -> Text {
+  Scenario { union, households, .. } = scenario(seed, 3)
+  doubts = households.map(household => "{household.doubt}")
+  floods = union.paths.filter_map(path => path.floods_in).map(hour => "{hour}")
+  "{doubts.join("")} {floods.join("")}"
+}
+
+test "a seed that trainers have used still gives the union that it did" {
+  expect [secrets_of(0), secrets_of(3), secrets_of(4294967295)] == [
+    "122234142162122123 548558776",
+    "645415235611333322 458447887",
+    "345445136365512565 456457678",
+  ]
+}
+
 test "households trust their own neighbors, and have relatives elsewhere" (
   seed: u32,
   size: VillageSize,
