@@ -58,9 +58,10 @@ A clock that was wrong can leave a daily exercise's `next_hour_at` days away. Wh
 hours from now, the trainer may play the hour, and the next is then due 24 hours later. Otherwise they
 get `plays_by_itself`. If they leave it, the hour still plays at its set time.
 
-The same `seed` and size give the same union, for any trainer. So a volunteer can guess a small seed,
-by trying seeds in workshops of their own until the board matches, and learn the floods and minds in
-advance. A trainer who minds should leave `seed` out, and a random one is used.
+A `seed` is 0 to 9007199254740991, and the same seed and size give the same union, for any trainer. So a
+volunteer can guess a small seed, by trying seeds until the board matches, and learn the floods and
+minds in advance. A trainer who minds should leave `seed` out, and one is drawn at random from the whole
+range. The debrief shows it, so that the union can be played again.
 
 ## How it's played
 
@@ -264,6 +265,7 @@ been accepted.
 That proof, in src/secrecy.stet, stops at the functions that make those replies. That no route adds a
 secret on the way out is tested, by comparing all that a volunteer is sent by two such servers.
 Neither covers how long a reply takes, what the team can infer from who leaves, or guessing the seed.
+It's only tested that a random seed uses all 53 bits, and that each of them shapes the union.
 
 ### The debrief
 

@@ -7,6 +7,7 @@ import ./events { Event, VolunteerId }
 import ./exercise { Exercise }
 import ./hindsight { Remedy, known_before }
 import ./household { Household, HouseholdId }
+import ./invent { Seed }
 import ./journeys
 import ./mind { Weighing, is_persuaded, mind_of }
 import ./report { household_name }
@@ -16,7 +17,7 @@ import ./union { PlaceId }
 
 // Each household is in one of `reached_shelter`, `on_path` and `stayed`.
 pub data Debrief is Json {
-  seed: u32,
+  seed: Seed,
   residents: Headcount,
   shelters: List<PlaceView>,
   reached_shelter: List<Sheltered>,

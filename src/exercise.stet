@@ -1,6 +1,6 @@
 // One team's exercise.
 import ./events { VolunteerId }
-import ./invent { Scenario, VillageSize }
+import ./invent { Scenario, Seed, VillageSize }
 import ./rounds { Stop }
 import ./schedule
 import ./storm { Storm }
@@ -25,7 +25,7 @@ pub data Exercise {
   title: Title,
   trainer: Text,
   code: Text,  // What the trainer gives volunteers, so that they can join.
-  seed: u32,
+  seed: Seed,
   office: PlaceId,  // Where volunteers start.
   storm: Storm,
   pace: Pace = :daily,
@@ -40,7 +40,7 @@ pub fn Exercise.new(
   take title: Title,
   trainer: Str,
   code: Str,
-  seed: u32,
+  seed: Seed,
   village_size: VillageSize,
   pace: Pace = :daily,
 ) -> Exercise {

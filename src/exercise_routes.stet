@@ -7,7 +7,7 @@ import ./access
 import ./board { Board }
 import ./debrief { Debrief }
 import ./exercise { Exercise, Pace, Title }
-import ./invent { VillageSize }
+import ./invent { Seed, VillageSize, seed_count }
 import ./state { database }
 import ./team_routes
 
@@ -22,7 +22,7 @@ pub fn add_routes(edit router: http.Router<Text>) {
 data NewExercise is Json {
   title: Title,
   pace: Pace = :daily,
-  seed: u32? = none,
+  seed: Seed? = none,
   households_per_village: VillageSize = 8,
 }
 
@@ -36,7 +36,7 @@ pub fn summary(id: Str, exercise: Exercise) -> Summary {
 fn create(caller: SignedIn<Text>, request: Request, new: NewExercise) -> Response {
   database.write(request, caller, (state, tx) => {
     id = tx.new_id()
-    seed = new.seed else u32(Random.below(1 << 32))
+    seed = new.seed else Random.below(seed_count)
     code = team_routes.new_code()
     exercise = Exercise(new.title, tx.user_id, code, seed, new.households_per_village, new.pace)
     state.add(id, exercise)

@@ -5,6 +5,11 @@ import ./household { Household, HouseholdId, Livestock }
 import ./storm_time { Hour }
 import ./union { Footpath, Ground, PathId, Place, PlaceId, Union }
 
+// Seeds are as long as they can be while JavaScript still reads them exactly.
+pub const seed_count = 1 << 53
+
+pub type Seed = Int where 0 <= it < seed_count
+
 pub type VillageSize = Int where 3 <= it <= 20
 
 pub data Scenario { union: Union, households: List<Household>, office: PlaceId }
@@ -54,7 +59,7 @@ const cannot_walk_far: List<Text> = [
 
 const herds: List<Livestock> = [:no_animals, :no_animals, :goats, :cattle]
 
-pub fn scenario(seed: u32, village_size: VillageSize) -> Scenario {
+pub fn scenario(seed: Seed, village_size: VillageSize) -> Scenario {
   var rng = random.new(seed), households = List<Household>()
   for village in 0..village_count {
     for house, name in rng.sample(given_names, village_size) {

@@ -1,10 +1,12 @@
 test "a seed always gives the same union, and another seed gives another" {
   expect scenario(7, 8) == scenario(7, 8)
   expect scenario(7, 8).households != scenario(8, 8).households
+  (one, other) = each((3, 4294967299), (3, 4503599627370499), (4294967299, 4503599627370499))
+  expect scenario(one, 3).households != scenario(other, 3).households
 }
 
 // Each household's doubt, and then the hour in which each path floods.
-fn secrets_of(seed: u32) -> Text {
+fn secrets_of(seed: Seed) -> Text {
   Scenario { union, households, .. } = scenario(seed, 3)
   doubts = households.map(household => "{household.doubt}")
   floods = union.paths.filter_map(path => path.floods_in).map(hour => "{hour}")
@@ -20,7 +22,7 @@ test "a seed that trainers have used still gives the union that it did" {
 }
 
 test "households trust their own neighbors, and have relatives elsewhere" (
-  seed: u32,
+  seed: Seed,
   size: VillageSize,
 ) {
   Scenario { union, households, .. } = scenario(seed, size)
@@ -34,7 +36,7 @@ test "households trust their own neighbors, and have relatives elsewhere" (
 }
 
 test "the shelters have room for everyone, and can be reached for three hours" (
-  seed: u32,
+  seed: Seed,
   size: VillageSize,
 ) {
   Scenario { union, households, .. } = scenario(seed, size)
