@@ -1,0 +1,2 @@
+
+3490263919 15149 15 2 4611
