@@ -94,7 +94,17 @@ pub fn keeps_one_seat_each(was: Exercise, now: Exercise, user_id: Str) -> Bool {
   if now.seats.size == was.seats.size { return now.enrolled_as == was.enrolled_as }
   var expected = copy was.enrolled_as
   expected[user_id] = VolunteerId(was.seats.size)
-  not was.enrolled_as.has(user_id) and now.enrolled_as == expected
+  not was.enrolled_as.has(user_id)
+    and was.seats.all(seat => seat?.member != user_id)
+    and now.enrolled_as == expected
+}
+
+// This holds however old the save, so it doesn't take the holder to be in `enrolled_as` already.
+pub fn remembers_who_left(was: Exercise, now: Exercise) -> Bool {
+  every at, seat in was.seats {
+    is_empty_now = at < now.seats.size and now.seats[at] is none
+    if seat is some(held) and is_empty_now { now.enrolled_as.has(held.member) } else { true }
+  }
 }
 
 fn is_theirs_to_change(held: Seat, now: Seat?, user_id: Str, trainer: Str) -> Bool {

@@ -31,7 +31,7 @@ test "a volunteer who leaves and comes back while escorting isn't in two places 
 }
 
 type Person = bo | cy | dee
-type Step = join_or_leave(Person) | walk_to_the_sea(Person) | play
+type Step = join_or_leave(Person) | walk_to_the_sea(Person) | play | hold_as_in_an_old_save(Person)
 
 test "however people come and go, each is one volunteer, who moves only as an hour is played" (
   steps: List<Step>,
@@ -55,6 +55,9 @@ test "however people come and go, each is one volunteer, who moves only as an ho
       :walk_to_the_sea(person) =>
         exercise.plan(exercise.volunteer_for(person.name) else continue, [walk(0)])
       :play => exercise.play_hour(Moment.epoch())
+      :hold_as_in_an_old_save(person) => if exercise.volunteer_for(person.name) is not none {
+        _ = exercise.enrolled_as.swap_remove(person.name)
+      }
     }
 
     expect exercise.seats.size == joined.size

@@ -134,6 +134,10 @@ pub State is saved_state.Stored {
     kept_one_seat = tx.keeps_rule("a member is only ever one of an exercise's volunteers", one_seat)
     proved require kept_one_seat
 
+    remembered = all_edits(before, after, changes.remembers_who_left)
+    kept_remembered = tx.keeps_rule("a seat is kept for whoever leaves it", remembered)
+    proved require kept_remembered
+
     within_limit = exercises.all_changes(before.exercises, (_, _, now) => {
       stored = now else return true
       opened(stored)
