@@ -15,6 +15,7 @@
 6. A daily exercise plays one storm hour a day. Nobody plays an hour before its time, except its
    trainer when it's more than 36 hours away. An hour that has been played never changes.
 7. Only my team sees our exercise, I'm only ever one of its volunteers, and nobody else plans my round.
+   If I leave and come back I'm the same volunteer, however old the save, apart from README.md's limit.
 8. Before the debrief, no reply shows the seed, a flood more than an hour ahead, or the mind of a
    household that nobody has called on.
 9. A household that set out at the last chance shown, with the directions that it had heard and would

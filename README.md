@@ -54,6 +54,10 @@ This plays a workshop, which doesn't wait a day between hours:
 
 A refusal looks like `{"error": "wrong_hour", "message": "…"}`.
 
+A member who leaves and comes back is the same volunteer. There's one limit, in exercises saved by
+version d578485 or earlier, which didn't record whose seat is whose. Whoever still holds such a seat
+keeps it. Someone who had already left one can't be recognized, so they get a new seat.
+
 A clock that was wrong can leave a daily exercise's `next_hour_at` days away. While that's more than 36
 hours from now, the trainer may play the hour, and the next is then due 24 hours later. Otherwise they
 get `plays_by_itself`. If they leave it, the hour still plays at its set time.
@@ -240,8 +244,8 @@ each save:
   played.
 - Members enroll only themselves and plan only their own round. Only they or the trainer can empty
   their seat. Playing an hour only takes stops off the front of each round.
-- A member can come back only to their own seat, and never takes a second. That leaves out seats that
-  were saved before exercises recorded whose each one is.
+- Whoever leaves a seat is remembered, however old the save. A member can come back only to their own
+  seat, and never takes a second. That leaves out someone whom an earlier version let go unrecorded.
 
 It's also proved that a saved exercise is only handed to its team, to someone with its code, or to
 the job that plays an hour that's due. And once a trainer's request to play the current hour reaches the
@@ -251,8 +255,9 @@ Checked at each save, and not proved: a member is in at most 200 exercises.
 
 Only tested: that only the trainer can read the code and the debrief, and the debrief only after
 landfall; that each other route asks for the right kind of caller, and accepts a fair request; that
-removing a volunteer changes the code; that someone who comes back is let in; the limit of 50
-volunteers; and that an hour that's due does get played, through crashes and outages.
+removing a volunteer changes the code; that someone who comes back is let in, even on data that version
+d578485 saved; the limit of 50 volunteers; and that an hour that's due does get played, through crashes
+and outages.
 
 ### What's hidden from the team
 

@@ -91,12 +91,22 @@ pub fn keeps_others_seats(was: Exercise, now: Exercise, user_id: Str) -> Bool {
 
 // A new seat goes to someone who has never had one, and is theirs for good.
 pub fn keeps_one_seat_each(was: Exercise, now: Exercise, user_id: Str) -> Bool {
-  if now.seats.size == was.seats.size { return now.enrolled_as == was.enrolled_as }
+  if now.seats.size == was.seats.size { return only_records_holders(was, now) }
   var expected = copy was.enrolled_as
   expected[user_id] = VolunteerId(was.seats.size)
   not was.enrolled_as.has(user_id)
     and was.seats.all(seat => seat?.member != user_id)
     and now.enrolled_as == expected
+}
+
+// No record of whose seat is whose is lost or changed, and a new one names the seat's holder.
+pub fn only_records_holders(was: Exercise, now: Exercise) -> Bool {
+  was.enrolled_as.all((member, id) => now.enrolled_as.get(member) == id)
+    and now.enrolled_as.all((member, id) => was.enrolled_as.has(member) or holds(was, member, id))
+}
+
+fn holds(exercise: Exercise, member: Str, id: VolunteerId) -> Bool {
+  exercise.seats.get(Int(id)) is some(some(seat)) and seat.member == member
 }
 
 // This holds however old the save, so it doesn't take the holder to be in `enrolled_as` already.

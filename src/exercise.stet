@@ -1,4 +1,5 @@
 // One team's exercise.
+import ./changes
 import ./events { VolunteerId }
 import ./invent { Scenario, Seed, VillageSize }
 import ./rounds { Stop }
@@ -33,7 +34,9 @@ pub data Exercise {
 
   // One for each of the storm's volunteers. A seat that has been left is kept for its holder.
   seats: List<Seat?> = [],
-  enrolled_as: Map<Text, VolunteerId> = Map(),  // By member, including those who have left.
+
+  // By member, including those who have left. In an old save, a holder is added only as they leave.
+  enrolled_as: Map<Text, VolunteerId> = Map(),
 }
 
 pub fn Exercise.new(
@@ -86,7 +89,15 @@ pub fn Exercise.enroll(edit self, member: Str, name: Str) -> VolunteerId {
 }
 
 // Their volunteer stays in the storm, so that a household isn't left without its escort.
-pub fn Exercise.vacate(edit self, volunteer: VolunteerId) { @seats[Int(volunteer)] = none }
+pub fn Exercise.vacate(edit self, volunteer: VolunteerId) {
+  claim changes.only_records_holders(old self, self)
+
+  if @seats[Int(volunteer)] is some(held) and not @enrolled_as.has(held.member) {
+    @enrolled_as[held.member] = volunteer
+  }
+
+  @seats[Int(volunteer)] = none
+}
 
 // A request names its hour, so that one that's late or repeated can't land on the next.
 pub fn Exercise.check_hour(self, hour: Int) {

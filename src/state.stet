@@ -66,13 +66,15 @@ fn State.withdraw(edit self, viewer: access.Viewer, id: Str) {
   }
 }
 
-// The row is as it was, but for the member's own exercise or seats.
+// The row is as it was, but for the member's own exercise or seats, and the record of those seats.
 spec fn lost_at_most(member: Str, was: Private<Exercise>?, now: Private<Exercise>?) -> Bool {
   old_row = was else return now is none
   new_row = now else return old_row.owner == member
   (earlier, later) = (opened(old_row), opened(new_row))
   new_row.owner == old_row.owner
-    and identical(later, Exercise { ..earlier, seats: later.seats })
+    and identical(later, Exercise { ..earlier, seats: later.seats, enrolled_as: later.enrolled_as })
+    and changes.only_records_holders(earlier, later)
+    and changes.remembers_who_left(earlier, later)
     and later.seats.size == earlier.seats.size
     and every at, seat in later.seats {
       seat == earlier.seats[at] or (seat is none and earlier.seats[at]?.member == member)

@@ -209,6 +209,28 @@ test "nobody changes whose seat is whose" {
   expect not may_change(user, exercise => exercise.enrolled_as[user] = 1)
 }
 
+// Returns whether Bo may make this edit to an exercise that was saved before seats were recorded.
+fn may_change_old_save(make_edit: fn(edit Exercise)) -> Bool {
+  var before = State {}
+  add_exercise(edit before, "ann", "0", ["bo", "cy"])
+  change(edit before, exercise => exercise.enrolled_as.clear())
+  var after = copy before, tx = saved_state.fake_tx("bo", Moment.epoch())
+  change(edit after, make_edit)
+  saved_state.run_rules(before, after, edit tx)
+  tx.broken_rule is none
+}
+
+test "in an old save, whoever leaves is remembered in their own seat, and never takes a second" {
+  expect may_change_old_save(exercise => exercise.vacate(0))
+  expect not may_change_old_save(exercise => exercise.seats[0] = none)
+  expect not may_change_old_save(exercise => exercise.enrolled_as["bo"] = 1)
+  expect not may_change_old_save(exercise => exercise.enrolled_as["dee"] = 0)
+  expect not may_change_old_save(exercise => {
+    exercise.enrolled_as["bo"] = exercise.storm.add_volunteer(exercise.office)
+    exercise.seats.push(Seat { member: "bo", name: "bo" })
+  })
+}
+
 test "a member is in at most 200 exercises" {
   expect is_allowed("ann", state => for i in 1..200 { add_exercise(edit state, "ann", "{i}") })
   expect not is_allowed("ann", state => for i in 1..201 { add_exercise(edit state, "ann", "{i}") })
