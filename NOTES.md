@@ -1,10 +1,7 @@
 # Notes
 
 ## Open questions
-- Should a timetable allow for floods that are more than an hour ahead? Its ticket has volunteers go
-  "as in the storm", through later hours, but their real times would give those floods away, against
-  rule 8. So it goes by the water on the board, and takes every path that's shown as dry to stay dry,
-  even a low one in an hour by which low paths have always flooded.
+None.
 
 ## What must always hold
 1. A household acts only on warnings and departures that could have reached it.
