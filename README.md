@@ -65,7 +65,8 @@ get `plays_by_itself`. If they leave it, the hour still plays at its set time.
 A `seed` is 0 to 9007199254740991, and the same seed and size give the same union, for any trainer. So a
 volunteer can guess a small seed, by trying seeds until the board matches, and learn the floods and
 minds in advance. A trainer who minds should leave `seed` out, and one is drawn at random from the whole
-range. The debrief shows it, so that the union can be played again.
+range. The debrief shows it, so that the union can be played again. An exercise that was created while
+seeds had only 32 bits keeps its seed, which is short enough to search for.
 
 ## How it's played
 
@@ -248,8 +249,8 @@ each save:
   seat, and never takes a second. That leaves out someone whom an earlier version let go unrecorded.
 
 It's also proved that a saved exercise is only handed to its team, to someone with its code, or to
-the job that plays an hour that's due. And once a trainer's request to play the current hour reaches the
-exercise, its next hour is at most 36 hours away, whatever the clock has done.
+the job that plays an hour that's due. And whatever the clock has done, a try at playing the current hour
+by hand, even one that's refused, leaves the exercise with no more than 36 hours to wait.
 
 Checked at each save, and not proved: a member is in at most 200 exercises.
 
