@@ -59,8 +59,8 @@ version d578485 or earlier, which didn't record whose seat is whose. Whoever sti
 keeps it. Someone who had already left one can't be recognized, so they get a new seat.
 
 A clock that was wrong can leave a daily exercise's `next_hour_at` days away. While that's more than 36
-hours from now, the trainer may play the hour, and the next is then due 24 hours later. Otherwise they
-get `plays_by_itself`. If they leave it, the hour still plays at its set time.
+hours from now, the trainer may play the hour, and the next is then due 24 hours after they did. If they
+leave it, it still plays at its set time. At 36 hours or less, they get `plays_by_itself`.
 
 A `seed` is 0 to 9007199254740991, and the same seed and size give the same union, for any trainer. So a
 volunteer can guess a small seed, by trying seeds until the board matches, and learn the floods and
