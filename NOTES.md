@@ -1,31 +1,28 @@
 # Notes
 
-## Open questions
-None.
-
 ## What must always hold
-1. A household acts only on warnings and departures that could have reached it.
+1. A household acts only on warnings, departures and directions that could have reached it. Directions
+   add nothing to its reasons to leave.
 2. Someone who needs an escort never travels without one.
 3. Every resident is always counted at home, on a path or in a shelter that has room.
 4. Nobody steps onto a path that has flooded.
-5. What the debrief says would have changed a household's mind really would have.
-6. A daily exercise plays one storm hour a day. Nobody plays an hour before its time, except its
+5. A daily exercise plays one storm hour a day. Nobody plays an hour before its time, except its
    trainer when it's more than 36 hours away. An hour that has been played never changes.
-7. Only my team sees our exercise, I'm only ever one of its volunteers, and nobody else plans my round.
-   If I leave and come back I'm the same volunteer, however old the save, apart from README.md's limit.
-8. Before the debrief, no reply shows the seed, a flood more than an hour ahead, or the mind of a
-   household that nobody has called on.
-9. A household that set out at the last chance shown, with the directions that it had heard and would
-   hear on its way, and with everyone else doing as they really did, would be in a shelter by landfall,
-   and no later turn would do. The one exception is where no turn works, and the debrief says so.
-10. The debrief never says `never_warned` of a household that a warning reached.
-11. A household acts only on directions that could have reached it, and they add nothing to its
-    reasons to leave.
-12. `would_have_reached` lists just the shelters that would have taken the household in, had it been
-    directed there as it left.
-13. Where nobody gives directions, they change no answer, apart from `would_have_reached`.
-14. A stop that the timetable has as due in the hour being planned is made at just that time, unless
-    the round changes, or a household on it leaves or is offered another escort.
+6. Only its team sees an exercise, and nobody but a volunteer plans that volunteer's round. A member is
+   only ever one of its volunteers, even after leaving and coming back, apart from README.md's limit on
+   old saves.
+7. Only the debrief shows the seed. Before it, no reply shows a flood more than an hour ahead, or the
+   mind of a household that nobody has called on.
+8. A stop that the timetable has as due in the hour being planned is made at just that time, unless
+   the round changes, or a household on it leaves or is offered another escort.
+9. What the debrief says of a household is true:
+   - What it says would have changed the household's mind really would have.
+   - It never says `never_warned` of a household that a warning reached.
+   - Had the household set out at the last chance shown, with the directions that it had heard and
+     would hear on its way, and with everyone else doing as they really did, it would be in a shelter by
+     landfall. No later turn would do. The one exception is where no turn works, and the debrief says so.
+   - `would_have_reached` lists just the shelters that would have taken the household in, had it been
+     directed there as it left.
 
 ## Other rules
 - Households decide at the start of a turn, so they act on news one turn after it happens. An event's
@@ -37,8 +34,6 @@ None.
 - A shelter takes a whole household or none of it. Volunteers take up no room, and aren't residents.
 - A household that's persuaded but knows of no way out stays at home. If directions told it of the
   floods, it doesn't go to look at them, so no report says that it found them.
-- A visit with no word of relatives still gives its directions, and so does an escort that isn't used.
-- An outlying household hears a megaphone's directions as it arrives in a village, even in its own.
 - A household keeps its `directed_to` once it's stranded or in a shelter, even a different one.
 - Volunteers have radios. They avoid flooded paths, see water rising an hour ahead, and skip a stop
   that they can't reach, or whose household has left. That costs only the walking already done for it.
@@ -53,15 +48,13 @@ None.
   stop that makes no sense is refused whole.
 - Volunteers start at Hatkhola, and can join until landfall. The trainer can be one too.
 - When a volunteer leaves, their round and their name go, even from the reports of earlier hours, but
-  they finish any escort. If they come back, they're the same volunteer, wherever that one stands,
-  and are named again. For that, an exercise keeps the id of each account that has joined it.
-- When the trainer removes a volunteer, the invitation's code changes. That works on one who has
-  already left, too, and is how to stop them from coming back.
+  they finish any escort. If they come back, they carry on from wherever their volunteer stands, and are
+  named again. For that, an exercise keeps the id of each account that has joined it.
+- The trainer can remove a volunteer who has already left. That changes the invitation's code too, and
+  is how to stop them from coming back.
 - Deleting an account deletes the exercises that it trains, and leaves the others.
 - After an outage, a daily exercise plays only the one hour that was due. The next keeps its time of
   day, and is at least 12 hours later.
 - The debrief gives no remedy where none would have been enough. That takes a doubt of 6, only one
   trusted neighbor, and full shelters or directions that put the last chance at 3:00 or earlier.
-- Only the debrief shows the seed.
-- An exercise enrolls at most 50 volunteers, counting once each who has left. A member is in at most
-  200 exercises.
+- Each volunteer who has left still counts, once, toward an exercise's limit of 50.
