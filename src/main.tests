@@ -741,3 +741,197 @@ test "an old session needs the password to delete the account" with scenarios {
     expect ann.call("DELETE", "/me", `{"password":"ann password"}`).status() == 204
   })
 }
+
+// Plays a workshop to landfall, and returns its debrief. Each of `rounds` is a volunteer, the hour
+// in which they plan it, and its stops.
+fn played_with(trainer: TestClient, exercise: Str, rounds: [(TestClient, Int, Text)]) -> Reply {
+  for hour in 1..=8 {
+    for (volunteer, planned_in, stops) in rounds {
+      if planned_in == hour {
+        expect plan(volunteer, exercise, hour, stops).status() == 204
+      }
+    }
+
+    expect play(trainer, exercise, hour).status() == 200
+  }
+
+  trainer.get("{exercise}/debrief")
+}
+
+fn waits(turns: Size) -> Text { `{"do":"wait"},`.repeat(turns) }
+
+fn visits(households: [Int]) -> Text {
+  households.map(id => json.object().put("do", "visit").put("household", id).finish()).join(",")
+}
+
+// The lines of an hour's report that have `word` in them, each as in "3:20 bo warns …".
+fn reported(member: TestClient, exercise: Str, hour: Int, word: Str = "") -> List<Text> {
+  report = member.get("{exercise}/hours/{hour}")
+  lines = List.filled_by(report.int_at("events.size"), at => {
+    "{hour}:{report.int_at("events.{at}.minute").zero_pad(2)} {report.text_at("events.{at}.text")}"
+  })
+
+  lines.filter(line => line.contains(word))
+}
+
+test "the board shows each hour's flags, and whether the phones work" with scenarios {
+  with_server(() => {
+    (ann, bo, exercise) = seeded_team(3)
+    for at, flags in [1, 1, 2, 2, 2, 3, 3, 3] {
+      (hour, board) = (at + 1, bo.get(exercise))
+      expect board.int_at("hour") == hour and board.int_at("flags") == flags
+      expect board.json_at("do_phones_work") == "{hour <= 4}"
+      expect play(ann, exercise, hour).status() == 200
+    }
+
+    last = bo.get(exercise)
+    expect not last.contains(`"hour"`)
+    expect last.int_at("flags") == 3 and last.json_at("do_phones_work") == "false"
+  })
+}
+
+test "households that are as near to two shelters make for the first" with scenarios {
+  with_server(() => {
+    (ann, bo, exercise) = seeded_team(3)
+    _ = played_with(ann, exercise, [
+      (bo, 1, `{"do":"walk","place":3}`),
+      (bo, 3, visits([9, 10, 11])),
+    ])
+
+    board = bo.get(exercise)
+    for (id, left, safe) in [(10, "3:20", "3:40"), (11, "3:30", "3:50")] {
+      house = "{board.text_at("households.{id}.name")}'s household in Majher Para"
+      expect reported(bo, exercise, 3, house).last_items(2)
+        == ["{left} {house} leaves home.", "{safe} {house} is safe in Hatkhola Shelter."]
+      expect board.json_at("households.{id}.position") == `{"is":"in_shelter","place":7}`
+    }
+  })
+}
+
+test "an offer that's unused, or still open at landfall, is neither a visit nor an escort"
+    with scenarios {
+  with_server(() => {
+    (ann, bo, exercise) = seeded_team(3)
+    cy = sign_up("cy")
+    expect enroll(ann, exercise, cy).status() == 201
+    offer = `{"do":"escort","household":14}`
+    debrief = played_with(ann, exercise, [(bo, 8, waits(5) + offer), (cy, 8, waits(3) + offer)])
+    expect reported(bo, exercise, 8, "Dulal") == [
+      "8:30 cy offers to escort Dulal's household in Hatkhola.",
+      "8:40 Dulal's household in Hatkhola doesn't set out with cy.",
+      "8:50 bo offers to escort Dulal's household in Hatkhola.",
+    ]
+    expect bo.get("{exercise}/hours/8").contains(`"minute":40,"kind":"escort_unused"`)
+    expect bo.get(exercise).json_at("volunteers.0.position") == `{"is":"escorting","household":14}`
+    for id in 0..2 {
+      for deed in ["megaphones", "visits", "escorts"] {
+        expect debrief.int_at("volunteers.{id}.{deed}") == 0
+      }
+
+      expect debrief.json_at("volunteers.{id}.is_in_shelter") == "false"
+    }
+  })
+}
+
+test "a household that's turned away and cut off is stranded, with its escort" with scenarios {
+  with_server(() => {
+    (ann, bo, exercise) = seeded_team(5)
+    debrief = played_with(ann, exercise, [
+      (bo, 1, `{"do":"walk","place":0}`),
+      (bo, 3, visits([0, 1, 2]) + `,{"do":"walk","place":2}`),
+      (bo, 5, visits([7, 6]) + `,{"do":"escort","household":6,"shelter":6}`),
+    ])
+
+    house = "Fatema's household in Keoratali"
+    expect [6, 7, 8].flat_map(hour => reported(bo, exercise, hour, house)).last_items(2) == [
+      "6:10 {house} finds the canal bank under water.",
+      "6:10 {house} is stranded on the path, at Keoratali.",
+    ]
+    expect debrief.int_at("on_path.0.household.id") == 6
+    expect debrief.json_at("on_path.0.turned_away_from") == "[6]"
+    expect debrief.json_at("on_path.0.is_stranded") == "true"
+    expect debrief.json_at("on_path.0.leg") == `{"path":5,"to":2,"minutes_left":0}`
+    expect debrief.int_at("volunteers.0.visits") == 5
+      and debrief.int_at("volunteers.0.escorts") == 1
+    expect debrief.json_at("volunteers.0.is_in_shelter") == "false"
+  })
+}
+
+test "a household that's still walking at landfall isn't stranded" with scenarios {
+  with_server(() => {
+    (ann, bo, exercise) = seeded_team(3)
+    stops = waits(4) + `{"do":"visit","household":12,"shelter":8}`
+    debrief = played_with(ann, exercise, [(bo, 8, stops)])
+    expect debrief.int_at("on_path.size") == 1 and debrief.int_at("on_path.0.household.id") == 12
+    expect debrief.json_at("on_path.0.left.at") == `{"hour":8,"minute":50}`
+    expect debrief.json_at("on_path.0.leg") == `{"path":10,"to":5,"minutes_left":10}`
+    expect debrief.json_at("on_path.0.is_stranded") == "false"
+    expect debrief.json_at("on_path.0.turned_away_from") == "[]"
+    expect debrief.int_at("on_path.0.directed_to") == 8
+    expect debrief.json_at("on_path.0.would_have_reached") == "[7]"
+  })
+}
+
+test "a report tells each kind of call, and each stop that's skipped" with scenarios {
+  with_server(() => {
+    (ann, bo, exercise) = seeded_team(3)
+    calls = `{"do":"visit","household":12,"about":"livestock"},`
+      + `{"do":"visit","household":12,"about":"relatives"},{"do":"escort","household":14},`
+      + visits([12, 12])
+    _ = played_with(ann, exercise, [(bo, 1, calls), (bo, 5, `{"do":"megaphone","place":1}`)])
+    expect [1, 5].flat_map(hour => reported(bo, exercise, hour, " bo")) == [
+      "1:00 bo gets the animals of Fatema's household in Hatkhola onto high ground.",
+      "1:10 bo has no word of relatives for Fatema's household in Hatkhola.",
+      "1:20 bo offers to escort Dulal's household in Hatkhola.",
+      "1:30 Dulal's household in Hatkhola doesn't set out with bo.",
+      "1:30 bo warns Fatema's household in Hatkhola, at the door.",
+      "1:40 bo skips Fatema's household in Hatkhola, which has left or has an escort.",
+      "5:00 bo has no dry way to Notun Char.",
+    ]
+  })
+}
+
+test "a member's list has the exercises that they train or have joined, oldest first"
+    with scenarios {
+  with_server(() => {
+    (ann, bo) = (sign_up("ann"), sign_up("bo"))
+    (zebra, apple) = (new_exercise(ann, "Zebra"), new_exercise(bo, "Apple"))
+    _ = new_exercise(ann, "Mango")
+    expect enroll(bo, apple, ann).status() == 201
+    _ = played_out(ann, zebra)
+
+    listed = ann.get("/exercises")
+    titles = List.filled_by(listed.int_at("exercises.size"), at => {
+      listed.text_at("exercises.{at}.title")
+    })
+
+    expect titles == ["Zebra", "Apple", "Mango"]
+    expect not listed.json_at("exercises.0").contains(`"hour"`)
+    expect listed.int_at("exercises.1.hour") == 1 and listed.int_at("exercises.2.hour") == 1
+  })
+}
+
+test "a trainer who empties their own seat keeps the exercise, and its code" with scenarios {
+  with_server(() => {
+    ann = sign_up("ann")
+    exercise = new_exercise(ann, "Mango")
+    code = invitation(ann, exercise)
+    expect enroll(ann, exercise, ann).int_at("id") == 0
+    expect ann.delete("{exercise}/volunteers/0").status() == 204
+    expect invitation(ann, exercise) == code and ann.get(exercise).status() == 200
+  })
+}
+
+test "logging out ends only that session" with scenarios {
+  with_server(() => {
+    first = sign_up("ann")
+    login = anonymous().post("/login", "name=ann&password=ann+password", :form)
+    second = as_user("ann").with_login(login)
+    expect first.post("/logout", "").status() == 204
+    expect first.get("/exercises").status() == 401 and second.get("/exercises").status() == 200
+  })
+}
+
+test "the health check needs no token" with scenarios {
+  with_server(() => { expect anonymous().get("/healthz").status() == 200 })
+}
