@@ -18,8 +18,8 @@ pub type Round = List<Stop> where it.size <= 30
 // `round` is the stops that the volunteer has yet to make.
 pub data Seat { member: Text, name: Text, round: Round = [] }
 
-// The trainer plays a daily exercise's first hour, and the rest then play by themselves. In a
-// workshop, the trainer plays them all.
+// In a workshop, the trainer plays every hour. A daily exercise's hours play by themselves, apart
+// from the first and any that a wrong clock has put off. schedule.stet has the times.
 pub type Pace = daily | workshop
 
 pub data Exercise {
@@ -117,10 +117,7 @@ pub fn Exercise.play_by_hand(edit self, hour: Int, now: Moment) {
   claim if (old self).hour() == hour and @next_hour_at is some(due) { due <= now + 36h }
 
   @check_hour(hour)
-  if @next_hour_at is some(due) and due <= now + 36h { fail Refusal.plays_by_itself }
-
-  // Only a wrong clock puts an hour further off than that, so the days are counted afresh from now.
-  @next_hour_at = none
+  if schedule.plays_by_itself(@next_hour_at, now) { fail Refusal.plays_by_itself }
   @play_hour(now)
 }
 
@@ -145,6 +142,9 @@ pub fn Exercise.play_hour(edit self, now: Moment) {
   }
 
   claim if @next_hour_at is some(next) and old @next_hour_at is none { next == now + 24h }
+  claim if @next_hour_at is some(next) and old @next_hour_at is some(due) and due > now + 36h {
+    next == now + 24h
+  }
 
   var plans =
     @seats.map(seat => if seat is some(taken) { copy taken.round[..] } else { List<Stop>() })
@@ -154,11 +154,7 @@ pub fn Exercise.play_hour(edit self, now: Moment) {
   }
 
   is_scheduled = @pace is :daily and @hour() is not none
-  @next_hour_at = if is_scheduled {
-    schedule.next_hour_due(@next_hour_at else now, now)
-  } else {
-    none
-  }
+  @next_hour_at = if is_scheduled { schedule.next_hour_due(@next_hour_at, now) } else { none }
 }
 
 spec fn are_carried_over(was: [Seat?], now: [Seat?]) -> Bool {
