@@ -24,10 +24,6 @@ pub fn keeps_its_setting(was: Exercise, now: Exercise) -> Bool {
     and every at, party in later { party.household == earlier[at].household }
 }
 
-fn plays_an_hour(was: Exercise, now: Exercise) -> Bool {
-  now.storm.census.minute != was.storm.census.minute
-}
-
 // Between hours, all that can happen in the storm is that a volunteer arrives at the office.
 pub fn keeps_the_past(was: Exercise, now: Exercise) -> Bool {
   earlier = was.storm
@@ -69,8 +65,14 @@ pub fn keeps_its_code(was: Exercise, now: Exercise, user_id: Str) -> Bool {
   now.code == was.code or user_id == was.trainer
 }
 
+// The next three rules are about seats, and each stops a different harm:
+// - `keeps_others_seats`: someone takes, empties or plans in a seat that isn't theirs.
+// - `keeps_one_seat_each`: a member gets a second seat, or the record of seats is rewritten.
+// - `remembers_who_left`: a seat is emptied with no record of whose it was.
+
 // Playing an hour only takes stops off the front of each round. Otherwise a seat is changed only by
-// its holder, or emptied by the trainer.
+// its holder, or emptied by the trainer, and an empty one is taken only by the member it's kept
+// for.
 pub fn keeps_others_seats(was: Exercise, now: Exercise, user_id: Str) -> Bool {
   if plays_an_hour(was, now) {
     return now.seats.size == was.seats.size
@@ -89,27 +91,17 @@ pub fn keeps_others_seats(was: Exercise, now: Exercise, user_id: Str) -> Bool {
   }
 }
 
-// A new seat goes to someone who has never had one, and is theirs for good.
+// The rule above trusts `enrolled_as`, so this one says how that may change. With a new seat, it
+// gains just the caller, who has never had one. Without, it gains only members who hold a seat.
 pub fn keeps_one_seat_each(was: Exercise, now: Exercise, user_id: Str) -> Bool {
-  if now.seats.size == was.seats.size { return only_records_holders(was, now) }
-  var expected = copy was.enrolled_as
-  expected[user_id] = VolunteerId(was.seats.size)
-  not was.enrolled_as.has(user_id)
-    and was.seats.all(seat => seat?.member != user_id)
-    and now.enrolled_as == expected
+  if now.seats.size == was.seats.size {
+    only_records_holders(was, now)
+  } else {
+    only_records_newcomer(was, now, user_id)
+  }
 }
 
-// No record of whose seat is whose is lost or changed, and a new one names the seat's holder.
-pub fn only_records_holders(was: Exercise, now: Exercise) -> Bool {
-  was.enrolled_as.all((member, id) => now.enrolled_as.get(member) == id)
-    and now.enrolled_as.all((member, id) => was.enrolled_as.has(member) or holds(was, member, id))
-}
-
-fn holds(exercise: Exercise, member: Str, id: VolunteerId) -> Bool {
-  exercise.seats.get(Int(id)) is some(some(seat)) and seat.member == member
-}
-
-// This holds however old the save, so it doesn't take the holder to be in `enrolled_as` already.
+// The rule above lets an old save's holder be recorded, and this one insists on it as they leave.
 pub fn remembers_who_left(was: Exercise, now: Exercise) -> Bool {
   every at, seat in was.seats {
     is_empty_now = at < now.seats.size and now.seats[at] is none
@@ -117,9 +109,10 @@ pub fn remembers_who_left(was: Exercise, now: Exercise) -> Bool {
   }
 }
 
-fn is_theirs_to_change(held: Seat, now: Seat?, user_id: Str, trainer: Str) -> Bool {
-  taken = now else return user_id == held.member or user_id == trainer
-  is_same_person(held, taken) and (taken.round == held.round or user_id == held.member)
+// The rest are parts of the rules above.
+
+fn plays_an_hour(was: Exercise, now: Exercise) -> Bool {
+  now.storm.census.minute != was.storm.census.minute
 }
 
 fn is_carried_over(was: Seat?, now: Seat?) -> Bool {
@@ -129,6 +122,31 @@ fn is_carried_over(was: Seat?, now: Seat?) -> Bool {
   is_same_person(held, taken) and done >= 0 and taken.round[..] == held.round[done..]
 }
 
+fn is_theirs_to_change(held: Seat, now: Seat?, user_id: Str, trainer: Str) -> Bool {
+  taken = now else return user_id == held.member or user_id == trainer
+  is_same_person(held, taken) and (taken.round == held.round or user_id == held.member)
+}
+
 fn is_same_person(one: Seat, other: Seat) -> Bool {
   one.member == other.member and one.name == other.name
+}
+
+// No record is lost or changed, and a new one names the seat that its member held. It's pub for the
+// claims on leaving a team and deleting an account.
+pub fn only_records_holders(was: Exercise, now: Exercise) -> Bool {
+  was.enrolled_as.all((member, id) => now.enrolled_as.get(member) == id)
+    and now.enrolled_as.all((member, id) => was.enrolled_as.has(member) or holds(was, member, id))
+}
+
+fn holds(exercise: Exercise, member: Str, id: VolunteerId) -> Bool {
+  exercise.seats.get(Int(id)) is some(some(seat)) and seat.member == member
+}
+
+// In an old save a member may hold a seat with no record, so this looks in both places.
+fn only_records_newcomer(was: Exercise, now: Exercise, user_id: Str) -> Bool {
+  var expected = copy was.enrolled_as
+  expected[user_id] = VolunteerId(was.seats.size)
+  not was.enrolled_as.has(user_id)
+    and was.seats.all(seat => seat?.member != user_id)
+    and now.enrolled_as == expected
 }

@@ -1,4 +1,6 @@
-// One team's exercise.
+// One team's exercise, and the playing of its hours. seats.stet has who's in the team.
+part seats
+
 import ./changes
 import ./events { VolunteerId }
 import ./invent { Scenario, Seed, VillageSize }
@@ -10,13 +12,6 @@ import ./union { PlaceId }
 import ./witness
 
 pub type Title = Text where 1 <= it.char_count() <= 120
-
-pub const max_volunteers = 50
-
-pub type Round = List<Stop> where it.size <= 30
-
-// `round` is the stops that the volunteer has yet to make.
-pub data Seat { member: Text, name: Text, round: Round = [] }
 
 // In a workshop, the trainer plays every hour. A daily exercise's hours play by themselves, apart
 // from the first and any that a wrong clock has put off. schedule.stet has the times.
@@ -32,10 +27,9 @@ pub data Exercise {
   pace: Pace = :daily,
   next_hour_at: Moment? = none,  // When the next hour plays by itself, if it does.
 
-  // One for each of the storm's volunteers. A seat that has been left is kept for its holder.
+  // Who sits in each of the storm's volunteers' seats now, and whose seat is whose for good. Only
+  // the methods in seats.stet seat or unseat anyone.
   seats: List<Seat?> = [],
-
-  // By member, including those who have left. In an old save, a holder is added only as they leave.
   enrolled_as: Map<Text, VolunteerId> = Map(),
 }
 
@@ -56,60 +50,12 @@ pub fn Exercise.hour(self) -> Int? {
   if @storm.census.is_over() { none } else { @storm.census.hour() }
 }
 
-pub fn Exercise.volunteer_for(self, member: Str) -> VolunteerId? {
-  VolunteerId(try @seats.find_where(seat => seat is some(taken) and taken.member == member))
-}
-
-// The trainer and the volunteers, each once. A trainer can be a volunteer too.
-pub fn Exercise.members(self) -> List<Text> {
-  var members: List<Text> = [@trainer]
-  for seat in @seats {
-    if seat is some(taken) { members.push_unique(taken.member) }
-  }
-
-  members
-}
-
 pub type Refusal = after_landfall | already_enrolled | team_full | wrong_hour | plays_by_itself
-
-// Someone who comes back is the volunteer that they were, wherever that one stands by now.
-pub fn Exercise.enroll(edit self, member: Str, name: Str) -> VolunteerId {
-  if @hour() is none { fail Refusal.after_landfall }
-  if @volunteer_for(member) is not none { fail Refusal.already_enrolled }
-  if @enrolled_as.get(member) is some(volunteer) {
-    if @seats[Int(volunteer)] is not none { panic("a seat is kept for whoever left it") }
-    @seats[Int(volunteer)] = Seat { member, name }
-    return volunteer
-  }
-
-  if @seats.size >= max_volunteers { fail Refusal.team_full }
-  @enrolled_as[member] = VolunteerId(@seats.size)
-  @seats.push(Seat { member, name })
-  @storm.add_volunteer(@office)
-}
-
-// Their volunteer stays in the storm, so that a household isn't left without its escort.
-pub fn Exercise.vacate(edit self, volunteer: VolunteerId) {
-  claim changes.only_records_holders(old self, self)
-
-  if @seats[Int(volunteer)] is some(held) and not @enrolled_as.has(held.member) {
-    @enrolled_as[held.member] = volunteer
-  }
-
-  @seats[Int(volunteer)] = none
-}
 
 // A request names its hour, so that one that's late or repeated can't land on the next.
 pub fn Exercise.check_hour(self, hour: Int) {
   current = @hour() else fail Refusal.after_landfall
   if hour != current { fail Refusal.wrong_hour }
-}
-
-// Replaces what's left of a volunteer's round. A path or an escort that has begun is finished
-// first.
-pub fn Exercise.plan(edit self, volunteer: VolunteerId, take round: Round) {
-  edit seat = @seats[Int(volunteer)] else panic("a volunteer who plans has a seat")
-  seat.round = round
 }
 
 pub fn Exercise.play_by_hand(edit self, hour: Int, now: Moment) {
