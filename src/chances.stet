@@ -9,48 +9,77 @@ import ./storm { Storm }
 import ./storm_time { Minute, hour_of, landfall, turn_minutes }
 import ./union { PathId, PlaceId, Union }
 
-// For each shelter that ever lacked room for a household, the first turn that ended that way.
-type Closings = Map<PlaceId, Minute>
-
-// For each turn, the stops that gave directions in it.
-type Given = Map<Minute, List<Event>>
-
-// `minute` is the last turn in which a household could have set out and been let into a shelter by
-// landfall, with everyone else doing as they really did. If no turn works, every shelter is taken
-// to have room, and the household to hear no directions.
+// When a household that stayed should have gone. A turn works if the household could have set out
+// in it and been let into a shelter by landfall, with everyone else doing as they really did.
 pub data LastChance {
-  minute: Minute,
+  minute: Minute,  // The last turn that works, unless none does.
+
+  // If it's true, leaving at `minute` wouldn't really have got the household in. That's then the
+  // last turn that would work if every shelter had room, and nobody gave directions.
   no_turn_works: Bool,
-  without_directions: Minute?,  // It's there only if they cost the household time.
+
+  // The last turn that would work if nobody gave directions. It's there only if they cost the
+  // household time, which means that it's later than `minute`, or that no turn works with them.
+  without_directions: Minute?,
 }
 
 pub fn last_chance(household: Household, storm: Storm) -> LastChance {
   union = storm.census.union
-  closings = closings_for(household, storm)
-  real = latest_start(household, union, closings, storm.log)
-  minute = real
-    else latest_start(household, union, Closings(), [])
-    else panic("the floods leave every village time to go")
-  has_directions = storm.log.any(event => event.shelter is not none)
-  undirected = if has_directions { latest_start(household, union, closings, []) } else { real }
-  did_directions_cost = real is none or (undirected is some(start) and start > minute)
-  LastChance {
-    minute,
-    no_turn_works: real is none,
-    without_directions: if did_directions_cost { undirected } else { none },
+  real = as_it_was(household, storm)
+  latest = latest_start(household, union, real)
+
+  // If nobody gave directions, a search without them would only repeat the one above.
+  undirected = if real.given.is_empty() {
+    latest
+  } else {
+    latest_start(household, union, with_no_directions(real.closings))
   }
+
+  if latest is some(minute) {
+    did_directions_cost = undirected is some(start) and start > minute
+    without_directions = if did_directions_cost { undirected } else { none }
+    return LastChance { minute, no_turn_works: false, without_directions }
+  }
+
+  minute = latest_start(household, union, with_room_and_no_directions())
+    else panic("the floods leave every village time to go")
+  LastChance { minute, no_turn_works: true, without_directions: undirected }
 }
 
 // The shelters that would have let the household in by landfall, had it been directed there in the
 // turn before it left, and heard no other directions.
 pub fn would_have_reached(household: Household, storm: Storm, left_at: Minute) -> List<PlaceId> {
   union = storm.census.union
-  closings = closings_for(household, storm)
+  conditions = with_no_directions(closings_for(household, storm))
   union.shelters().filter(shelter => {
     told = Directions { shelter, minute: left_at - turn_minutes }
-    shelter_reached(household, union, closings, Given(), left_at, told) == shelter
+    shelter_reached(household, union, conditions, left_at, told) == shelter
   })
 }
+
+// What a household is supposed to meet if it sets out. The floods are always the real ones.
+data Conditions {
+  closings: Closings,
+  told_at_home: List<Event>,        // Each time that it heard directions.
+  given: Map<Minute, List<Event>>,  // For each turn, the stops that gave directions in it.
+}
+
+// For each shelter that ever lacked room for a household, the first turn that ended that way.
+type Closings = Map<PlaceId, Minute>
+
+fn as_it_was(household: Household, storm: Storm) -> Conditions {
+  Conditions {
+    closings: closings_for(household, storm),
+    told_at_home: storm.log.filter(event => event.what is :directed(id, _) and id == household.id),
+    given: storm.log.filter(event => event.shelter is not none).group_by(event => event.minute),
+  }
+}
+
+fn with_no_directions(take closings: Closings) -> Conditions {
+  Conditions { closings, told_at_home: [], given: Map() }
+}
+
+fn with_room_and_no_directions() -> Conditions { with_no_directions(Closings()) }
 
 fn closings_for(household: Household, storm: Storm) -> Closings {
   var closings = Closings()
@@ -68,15 +97,13 @@ fn closings_for(household: Household, storm: Storm) -> Closings {
   closings
 }
 
-// The storm's first turn is left out, because a remedy has to come in the turn before. Any
-// directions come from `log`.
-fn latest_start(household: Household, union: Union, closings: Closings, log: [Event]) -> Minute? {
-  told = log.filter(event => event.what is :directed(id, _) and id == household.id)
-  given = log.filter(event => event.shelter is not none).group_by(event => event.minute)
+// The storm's first turn is left out, because a remedy has to come in the turn before.
+fn latest_start(household: Household, union: Union, conditions: Conditions) -> Minute? {
   for turn in reverse 1..landfall / turn_minutes {
     start = turn * turn_minutes
-    heard = mind.latest_directions(household.id, told.filter(event => event.minute < start))
-    if shelter_reached(household, union, closings, given, start, heard) is not none { return start }
+    told = conditions.told_at_home.filter(event => event.minute < start)
+    heard = mind.latest_directions(household.id, told)
+    if shelter_reached(household, union, conditions, start, heard) is not none { return start }
   }
 
   none
@@ -88,8 +115,7 @@ fn latest_start(household: Household, union: Union, closings: Closings, log: [Ev
 fn shelter_reached(
   household: Household,
   union: Union,
-  closings: Closings,
-  given: Given,
+  conditions: Conditions,
   start: Minute,
   heard_at_home: Directions?,
 ) -> PlaceId? {
@@ -106,10 +132,10 @@ fn shelter_reached(
     here = path.other_end(here)
     arrival_turn = minute - turn_minutes
     if union.place(here).is_shelter() {
-      is_full = closings.get(here) is some(closing) and closing <= arrival_turn
+      is_full = conditions.closings.get(here) is some(closing) and closing <= arrival_turn
       if not is_full { return here }
       full.push(here)
-    } else if given.get(arrival_turn) is some(stops)
+    } else if conditions.given.get(arrival_turn) is some(stops)
         and directions.called_in(here, stops) is some(shelter) {
       heard = Directions { shelter, minute: arrival_turn }
     }

@@ -68,7 +68,8 @@ test "nor does a megaphone in that turn tell one that's arriving" {
   (start, reached): (Minute, PlaceId?) = each((400, none), (410, some(3)))
   call = Event { minute: start + 10, what: :megaphone(0, 1), shelter: some(2) }
   given = [call].group_by(event => event.minute)
-  expect shelter_reached(family(0, 1), union, Closings(), given, start, none) == reached
+  conditions = Conditions { ..with_room_and_no_directions(), given }
+  expect shelter_reached(family(0, 1), union, conditions, start, none) == reached
 }
 
 // The rest checks the debrief by sending each household out alone, moved by the storm's own code,
