@@ -6,7 +6,7 @@ import ./household { Household }
 import ./journeys
 import ./mind { Directions }
 import ./storm { Storm }
-import ./storm_time { Minute, hour_of, landfall, turn_minutes }
+import ./storm_time { Minute, hour_of, in_whole_turns, landfall, turn_minutes }
 import ./union { PathId, PlaceId, Union }
 
 // When a household that stayed should have gone. A turn works if the household could have set out
@@ -128,7 +128,7 @@ fn shelter_reached(
       continue
     }
 
-    minute = try Minute.of(minute + (path.minutes * household.slowness()).round_up(turn_minutes))
+    minute = try Minute.of(minute + in_whole_turns(path.minutes * household.slowness()))
     here = path.other_end(here)
     arrival_turn = minute - turn_minutes
     if union.place(here).is_shelter() {

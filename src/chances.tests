@@ -5,6 +5,7 @@ import ./invent
 import ./rounds { Stop }
 import ./samples { family, megaphone, small_union, waits }
 import ./storm_hour { play_hour }
+import ./storm_time { Time }
 
 // Plays a storm in which the School, which holds 4, is the only shelter. Household 1 lives in
 // Market, and takes 3 of its places in the turn after the megaphone, which comes in turn `warned`.
@@ -166,7 +167,7 @@ fn History.last_way_in(self, household: Household, supposing: Supposing) -> Int?
   none
 }
 
-fn minute_of(time: debrief.Time) -> Int { (time.hour - 1) * 60 + time.minute }
+fn minute_of(time: Time) -> Int { (time.hour - 1) * 60 + time.minute }
 
 test "a last chance is the last turn that gets a household in, unless the debrief says none does" (
   seed: u32,

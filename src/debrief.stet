@@ -12,7 +12,7 @@ import ./journeys
 import ./mind { Weighing, is_persuaded, mind_of }
 import ./report { household_name }
 import ./storm { Storm }
-import ./storm_time { Minute, hour_of, turn_minutes }
+import ./storm_time { Minute, Time, hour_of, time_of, turn_minutes }
 import ./union { PlaceId }
 
 // Each household is in one of `reached_shelter`, `on_path` and `stayed`.
@@ -27,7 +27,6 @@ pub data Debrief is Json {
 }
 
 pub data Who { id: HouseholdId, name: Text, residents: Int }
-pub data Time { hour: Int, minute: Int }
 
 // `weighing` is as it stood when the household left, and `followed` is the trusted neighbors that
 // it had seen go.
@@ -120,8 +119,6 @@ fn who(household: Household, storm: Storm) -> Who {
     residents: household.residents,
   }
 }
-
-fn time_of(minute: Minute) -> Time { Time { hour: hour_of(minute), minute: minute % 60 } }
 
 fn left_at(household: Household, storm: Storm) -> Minute {
   left = storm.log.first_where(event => event.what == :left(household.id, household.village))

@@ -6,7 +6,7 @@ import ./events { Event, Happening, VolunteerId }
 import ./exercise { Exercise }
 import ./household { Household, HouseholdId }
 import ./secrecy
-import ./storm_time { hour_of }
+import ./storm_time { hour_of, time_of }
 import ./union { Footpath, PlaceId, Union }
 
 pub data Report is Json { hour: Int, events: List<Line> }
@@ -52,7 +52,7 @@ fn line(event: Event, exercise: Exercise) -> Line {
   }
 
   Line {
-    minute: event.minute % 60,
+    minute: time_of(event.minute).minute,
     kind,
     household: event.what.household(),
     shelter: event.shelter,

@@ -8,11 +8,8 @@ import ./events { VolunteerId }
 import ./exercise { Exercise }
 import ./rounds { Stop }
 import ./secrecy
-import ./storm_time { Minute, hour_of, landfall, turn_minutes }
+import ./storm_time { Minute, Time, hour_of, in_whole_turns, landfall, time_of, turn_minutes }
 import ./union { PlaceId, Union }
-
-// `minute` is within the hour, as in a report.
-pub data Time { hour: Int, minute: Int }
 
 pub type Timing = after_escort | too_late | not_needed | no_way | due(Time)
 pub Timing is Json { tag = :member("is") }
@@ -124,14 +121,8 @@ fn Walker.run(edit self, errand: Errand, union: Union) -> Timing {
 
   start = @minute
   if errand.stop is not :walk(_) { @minute += turn_minutes }
-  if @minute > landfall {
-    :too_late
-  } else {
-    :due(Time { hour: hour_of(start), minute: start % 60 })
-  }
+  if @minute > landfall { :too_late } else { :due(time_of(start)) }
 }
-
-fn in_whole_turns(minutes: Size) -> Int { minutes.round_up(turn_minutes) }
 
 spec fn suits_household(timing: Timing, has_left: Bool) -> Bool {
   if has_left { timing is not (:due(_) | :no_way) } else { timing is not :not_needed }
