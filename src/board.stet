@@ -151,8 +151,8 @@ fn household_view(party: Party, storm: Storm) -> HouseholdView {
 
 fn learned_of(party: Party, storm: Storm) -> Learned? {
   household = party.household
-  is_visited = storm.log.any(event => event.what.visited() == household.id)
-  if not is_visited or party.whereabouts is not :home { return none }
+  was_called_on = storm.log.any(event => event.what.called_on() == household.id)
+  if not was_called_on or party.whereabouts is not :home { return none }
   weighing = mind_of(household, storm.log).weigh(household)
   Learned {
     trusts: household.trusts,

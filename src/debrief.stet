@@ -1,9 +1,9 @@
 // The trainer's account of a finished storm.
 import json { Json }
 import ./board { PlaceView }
-import ./census { Headcount, Leg }
+import ./census { Census, Headcount, Leg }
 import ./chances
-import ./events { Event, VolunteerId }
+import ./events { Event, Happening, VolunteerId }
 import ./exercise { Exercise }
 import ./hindsight { Remedy, known_before }
 import ./household { Household, HouseholdId }
@@ -254,18 +254,22 @@ fn describe(remedy: Remedy, household: Household, storm: Storm, minute: Minute) 
 fn effort(id: VolunteerId, exercise: Exercise) -> Effort {
   census = exercise.storm.census
   deeds = exercise.storm.log.map(event => event.what).filter(what => what.volunteer() == id)
-  (offers, unused) = (
-    deeds.count(what => what is :offered_escort(_, _)),
-    deeds.count(what => what is :escort_unused(_, _)),
-  )
-  is_still_offering =
-    census.post(id) is :escorting(household) and census.party(household).whereabouts is :home
   Effort {
     id,
     name: report.volunteer_name(exercise, id),
     megaphones: deeds.count(what => what is :megaphone(_, _)),
-    visits: deeds.count(what => what.visited() is not none) - offers - unused,
-    escorts: offers - unused - if is_still_offering { 1 } else { 0 },
+    visits: deeds.count(what => what.is_visit()),
+    escorts: offers_taken_up(id, deeds, census),
     is_in_shelter: census.post(id) is :at(place) and census.union.place(place).is_shelter(),
   }
+}
+
+// No event says that an offer of an escort was taken up. So these are the volunteer's offers that
+// weren't turned down, apart from one that's still open at landfall.
+fn offers_taken_up(id: VolunteerId, deeds: [Happening], census: Census) -> Int {
+  offers = deeds.count(what => what is :offered_escort(_, _))
+  unused = deeds.count(what => what is :escort_unused(_, _))
+  is_still_offering =
+    census.post(id) is :escorting(household) and census.party(household).whereabouts is :home
+  offers - unused - if is_still_offering { 1 } else { 0 }
 }

@@ -1,4 +1,3 @@
-import ./events { Happening }
 import ./rounds { Stop }
 import ./samples {
   escort, exercise_of, family, frail_family, megaphone, played, visit, waits, walk, workshop,

@@ -42,7 +42,7 @@ fn heard_by(party: Party, given: [Event], log: [Event]) -> PlaceId? {
 }
 
 fn told_at_door(id: HouseholdId, given: [Event]) -> PlaceId? {
-  given.first_where(event => event.what.visited() == id)?.shelter
+  given.first_where(event => event.what.called_on() == id)?.shelter
 }
 
 // `given` has the stops that gave directions in one turn.

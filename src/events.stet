@@ -70,7 +70,12 @@ pub fn Happening.household(self) -> HouseholdId? {
   }
 }
 
-// Returns the household, if this is a volunteer calling at its door.
-pub fn Happening.visited(self) -> HouseholdId? {
+// Returns the household, if a volunteer is at its door for a visit or an offer of an escort.
+pub fn Happening.called_on(self) -> HouseholdId? {
   if self is :not_needed(_, _) or @volunteer() is none { none } else { @household() }
+}
+
+// It's what a `visit` stop comes to, whatever that was about.
+pub fn Happening.is_visit(self) -> Bool {
+  self is :warned(_, _) | :livestock_moved(_, _) | :told_relatives_left(_, _) | :had_no_word(_, _)
 }
