@@ -34,7 +34,6 @@ pub fn smallest_remedies(
   known: [Event],
   minute: Minute,
 ) -> List<List<Remedy>> {
-  claim every remedies in result { would_persuade(household, known, remedies, minute) }
   claim every remedies in result {
     is_enough(household, mind_of(household, known), remedies, minute)
   }
