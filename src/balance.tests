@@ -1,8 +1,9 @@
 // Checks that the exercise is worth playing, by letting simple teams of four play it. They can
 // read every household's mind, which real volunteers can't.
 import ./mind { mind_of }
+import ./random_storms { invented }
 import ./rounds { Stop }
-import ./samples { escort, invented, megaphone, visit }
+import ./samples { escort, megaphone, visit }
 import ./storm { Storm }
 import ./storm_time
 import ./union { PlaceId }

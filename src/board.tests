@@ -1,4 +1,5 @@
 import ./household { Household }
+import ./random_storms
 import ./samples { exercise_of, family, megaphone, played, visit }
 
 test "the team learns a household's mind only by calling on it" {
@@ -26,7 +27,7 @@ test "the board shows water rising an hour before a path floods" {
 // The proofs of these rules are about the census. This checks what the team is shown of it.
 test "the board counts everyone where it shows them, and shows each escort" (seed: u32) {
   for hours in 0..=8 {
-    storm = samples.random_storm_until(seed, hours * 60).0
+    storm = random_storms.random_storm_until(seed, hours * 60).0
     seen = board("", exercise_of(storm))
     var counted = Headcount { at_home: 0, on_path: 0, in_shelter: 0 }
     var inside = seen.places.map(_ => 0)

@@ -2,6 +2,7 @@ import random
 import ./census { Census }
 import ./debrief
 import ./invent
+import ./random_storms
 import ./rounds { Stop }
 import ./samples { family, megaphone, small_union, waits }
 import ./storm_hour { play_hour }
@@ -89,10 +90,10 @@ fn random_history(seed: u32) -> History {
   var plans = List<List<Stop>>(), ends = List<Census>()
   for _ in 0..rng.between(1, 6) {
     _ = storm.add_volunteer(scenario.office)
-    plans.push(samples.random_round(edit rng, storm))
+    plans.push(random_storms.random_round(edit rng, storm))
   }
 
-  samples.add_criers(edit rng, edit storm, edit plans)
+  random_storms.add_criers(edit rng, edit storm, edit plans)
   while not storm.census.is_over() {
     storm.play_turn(edit plans)
     ends.push(storm.census)

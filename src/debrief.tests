@@ -1,8 +1,10 @@
+import ./random_storms
 import ./rounds { Stop }
 import ./samples {
-  escort, exercise_of, family, frail_family, megaphone, played, visit, waits, walk, workshop,
+  escort, exercise_of, family, frail_family, megaphone, played, visit, waits, walk,
 }
 import ./storm_hour { play_hour }
+import ./workshops { team_workshop, workshop }
 
 fn debrief_of(households: [Household], round: List<Stop>) -> Debrief {
   debrief(exercise_of(played(households, [round], 8)))
@@ -127,7 +129,7 @@ fn with_clashing_directions(seed: u32) -> Debrief {
   team = [megaphone(4, 8), megaphone(5, 7)].map(
     call => List.filled_by(8, i => (i + 1, List.filled(6, call)))
   )
-  debrief(samples.team_workshop(seed, team))
+  debrief(team_workshop(seed, team))
 }
 
 test "a last chance without directions is shown where it's later, or no turn works with them" {
@@ -213,7 +215,7 @@ test "the debrief counts what each volunteer did" {
 }
 
 test "the debrief accounts for every resident once" (seed: u32) {
-  storm = samples.random_storm(seed)
+  storm = random_storms.random_storm(seed)
   told = debrief(exercise_of(storm))
   groups = [
     told.stayed.map(each => each.household),
@@ -265,9 +267,9 @@ fn Lesson.works(
 test "when a storm is replayed with any of the debrief's lessons, that household leaves" (
   seed: u32,
 ) {
-  for told in debrief(exercise_of(samples.random_storm(seed))).stayed {
+  for told in debrief(exercise_of(random_storms.random_storm(seed))).stayed {
     last = (told.last_chance.hour - 1) * 60 + told.last_chance.minute
-    (storm, plans) = samples.random_storm_until(seed, last - 10)
+    (storm, plans) = random_storms.random_storm_until(seed, last - 10)
     household = storm.census.party(told.household.id).household
     expect not told.would_have_left_with.is_empty()
     for lesson in told.would_have_left_with { expect lesson.works(household, storm, plans) }

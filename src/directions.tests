@@ -2,9 +2,8 @@ import ./board
 import ./exercise { Exercise }
 import ./household { Household }
 import ./rounds { Stop }
-import ./samples {
-  escort, family, frail_family, megaphone, played, team_workshop, visit, waits, walk, workshop,
-}
+import ./samples { escort, family, frail_family, megaphone, played, visit, waits, walk }
+import ./workshops { team_workshop, workshop }
 
 // Each time that household 0 hears directions in three hours, as a minute and a shelter.
 fn heard(household: Household, rounds: [List<Stop>]) -> List<(Int, Int)> {

@@ -1,13 +1,11 @@
 // Plays whole storms at random, beside a plain model that's told the news as it happens. The model
 // shares no rule with the code.
-import random
 import ./census { Census }
 import ./chances
 import ./events { Event }
 import ./hindsight { Remedy }
 import ./household { Household, HouseholdId }
-import ./rounds { Stop }
-import ./samples
+import ./random_storms
 import ./union { PlaceId }
 
 data Heard {
@@ -62,8 +60,7 @@ fn has_dry_way(census: Census, from: PlaceId) -> Bool {
 }
 
 test "households leave just when the model says, and everyone is accounted for" (seed: u32) {
-  var storm = samples.invented(seed, 4, 4), rng = random.new(seed), plans = List<List<Stop>>()
-  for _ in 0..4 { plans.push(samples.random_round(edit rng, storm)) }
+  var (storm, plans) = random_storms.random_storm_until(seed, 0)
   var heard = storm.census.parties.map(_ => Heard {})
 
   while not storm.census.is_over() {
@@ -127,7 +124,7 @@ fn Heard.is_enough_with(
 }
 
 test "everyone who stayed has a remedy, which the model finds enough and no more" (seed: u32) {
-  storm = samples.random_storm(seed)
+  storm = random_storms.random_storm(seed)
   for party in storm.census.parties.filter(party => party.whereabouts is :home) {
     household = party.household
     last = chances.last_chance(household, storm).minute

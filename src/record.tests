@@ -4,6 +4,7 @@ import random
 import ./census { Census, Leg, Party, Post }
 import ./events { Happening, VolunteerId }
 import ./household { HouseholdId }
+import ./random_storms
 import ./rounds { Stop }
 import ./samples
 import ./union { Footpath, PlaceId }
@@ -19,12 +20,12 @@ data Turn {
 
 fn random_turns(seed: u32) -> List<Turn> {
   var rng = random.new(seed), plans = List<List<Stop>>(), turns = List<Turn>()
-  var storm = samples.invented(seed, 4, rng.between(1, 10))
+  var storm = random_storms.invented(seed, 4, rng.between(1, 10))
   for _ in storm.census.posts {
-    plans.push(samples.waits(rng.below(3)) + samples.random_round(edit rng, storm))
+    plans.push(samples.waits(rng.below(3)) + random_storms.random_round(edit rng, storm))
   }
 
-  samples.add_criers(edit rng, edit storm, edit plans)
+  random_storms.add_criers(edit rng, edit storm, edit plans)
 
   while not storm.census.is_over() {
     (before, planned, known) = (copy storm.census, copy plans, storm.log.size)

@@ -1,9 +1,7 @@
-// Small, hand-made pieces for the other tests.
-import random
-import ./events { VolunteerId }
+// Small, hand-made pieces for the other tests: a union, families and stops. Invented unions are in
+// workshops.tests and random_storms.tests.
 import ./exercise { Exercise, Seat }
 import ./household { Doubt, Household, HouseholdId }
-import ./invent
 import ./rounds { AtPlace, Escort, Megaphone, Stop, Topic, Visit }
 import ./storm { Storm }
 import ./storm_hour { play_hour }
@@ -82,6 +80,8 @@ pub fn escort(household: HouseholdId, shelter: PlaceId? = none) -> Stop {
 
 pub fn walk(place: PlaceId) -> Stop { :walk(AtPlace { place }) }
 
+pub fn waits(turns: Size) -> List<Stop> { List.filled(turns, Stop.wait) }
+
 // Plays some hours in the small union, with a volunteer for each round. They start in Shore.
 pub fn played(households: [Household], rounds: [List<Stop>], hours: Int) -> Storm {
   var storm = Storm(small_union(), households), plans = copy rounds
@@ -90,100 +90,8 @@ pub fn played(households: [Household], rounds: [List<Stop>], hours: Int) -> Stor
   storm
 }
 
-pub fn waits(turns: Size) -> List<Stop> { List.filled(turns, Stop.wait) }
-
-// A storm in an invented union, with its volunteers at the office.
-pub fn invented(seed: u32, village_size: invent.VillageSize, volunteers: Int) -> Storm {
-  invent.Scenario { union, households, office } = invent.scenario(seed, village_size)
-  var storm = Storm(union, households)
-  for _ in 0..volunteers { _ = storm.add_volunteer(office) }
-  storm
-}
-
-// Stops of every kind. They keep to one village at a time, so that the day isn't spent walking.
-// Half of the rounds give no directions.
-pub fn random_round(edit rng: random.Rng, storm: Storm) -> List<Stop> {
-  var round = List<Stop>()
-  share_directing = [0.0, 0.0, 0.2, 0.8][rng.below(4)]
-  for _ in 0..6 {
-    village = PlaceId(rng.below(6))
-    here = storm.census.parties.filter(party => party.household.village == village)
-    for _ in 0..8 {
-      id = here[rng.below(here.size)].household.id
-      place = PlaceId(rng.below(storm.census.union.places.size))
-      shelter = if rng.chance(share_directing) {
-        rng.choice(storm.census.union.shelters())
-      } else {
-        none
-      }
-
-      stops = [
-        megaphone(village, shelter),
-        visit(id, :warning, shelter),
-        visit(id, :livestock, shelter),
-        visit(id, :relatives, shelter),
-        escort(id, shelter),
-        escort(id, shelter),
-      ]
-      round.push(if rng.chance(0.05) { walk(place) } else { stops[rng.below(stops.size)] })
-    }
-  }
-
-  round.filter(stop => stop.mistake(storm.census) is none)
-}
-
-// Random rounds seldom meet a household on its way. So this may add volunteers who stand in a
-// village all day, and call directions in about half of the turns.
-pub fn add_criers(edit rng: random.Rng, edit storm: Storm, edit plans: List<List<Stop>>) {
-  shelters = storm.census.union.shelters()
-  for _ in 0..[0, 0, 2, 6][rng.below(4)] {
-    village = PlaceId(rng.below(6))
-    _ = storm.add_volunteer(village)
-    var round = waits(rng.below(40))
-    while round.size < 48 {
-      round.push(if rng.chance(0.5) { megaphone(village, rng.choice(shelters)) } else { :wait })
-    }
-
-    plans.push(round)
-  }
-}
-
 // Wraps a storm in an exercise, in which every volunteer is called Bo.
 pub fn exercise_of(take storm: Storm) -> Exercise {
   seats = storm.census.posts.map(_ => some(Seat { member: "bo", name: "Bo" }))
   Exercise { title: "Drill", trainer: "ann", code: "code", seed: 0, office: 0, storm, seats }
-}
-
-// A workshop with three households a village and one volunteer, played to landfall. `rounds` has
-// the hours in which they plan a round.
-pub fn workshop(seed: u32, rounds: [(Int, List<Stop>)]) -> Exercise {
-  team_workshop(seed, [copy rounds])
-}
-
-// The same, with each volunteer's rounds, in the order in which they join.
-pub fn team_workshop(seed: u32, team: [List<(Int, List<Stop>)>]) -> Exercise {
-  var exercise = Exercise("Drill", "ann", "code", seed, 3, :workshop)
-  for at in 0..team.size { _ = exercise.enroll("bo{at}", "Bo") }
-  for hour in 1..=8 {
-    for at, rounds in team {
-      for (planned_in, round) in rounds {
-        if planned_in == hour { exercise.plan(VolunteerId(at), round) }
-      }
-    }
-
-    exercise.play_by_hand(hour, Moment.epoch())
-  }
-
-  exercise
-}
-
-// A whole storm, played at random by four volunteers.
-pub fn random_storm(seed: u32) -> Storm { random_storm_until(seed, 480).0 }
-
-// The same storm as the turn at `minute` begins, and what's left of its rounds.
-pub fn random_storm_until(seed: u32, minute: Int) -> (Storm, List<List<Stop>>) {
-  var storm = invented(seed, 4, 4), rng = random.new(seed), plans = List<List<Stop>>()
-  for _ in 0..4 { plans.push(random_round(edit rng, storm)) }
-  while storm.census.minute < minute { storm.play_turn(edit plans) }
-  (storm, plans)
 }

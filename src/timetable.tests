@@ -2,16 +2,10 @@ import random
 import ./board
 import ./events { Event }
 import ./exercise { Exercise }
-import ./invent
+import ./random_storms
 import ./samples { escort, megaphone, visit, waits, walk }
 import ./storm { Storm }
-
-// A workshop with three households a village and one volunteer.
-fn drill(seed: u32 = 3) -> Exercise {
-  var exercise = Exercise("Drill", "ann", "code", seed, 3, :workshop)
-  _ = exercise.enroll("bo", "Bo")
-  exercise
-}
+import ./workshops { new_workshop }
 
 fn Exercise.play_until(edit self, hour: Int) {
   while @storm.census.hour() < hour { @play_hour(Moment.epoch()) }
@@ -39,13 +33,13 @@ fn word_for(timing: Timing) -> Text {
 }
 
 fn times_in(hour: Int, round: [Stop]) -> Text {
-  var exercise = drill()
+  var exercise = new_workshop(3)
   exercise.plan_in(hour, round)
   exercise.times()
 }
 
 test "each stop is due after the walk to it, and all but a walk take a turn" {
-  var exercise = drill()
+  var exercise = new_workshop(3)
   exercise.plan_in(1, [megaphone(4), visit(12), megaphone(2, 7), :wait, visit(8), walk(7), :wait])
   expect exercise.times() == "1:00 1:10 1:40 1:50 2:00 2:40 2:40"
 
@@ -56,7 +50,7 @@ test "each stop is due after the walk to it, and all but a walk take a turn" {
 }
 
 test "a path that's under way is finished first, even for a new round" {
-  var exercise = drill()
+  var exercise = new_workshop(3)
   exercise.plan_in(1, waits(5) + [megaphone(0)])
   expect exercise.times() == "1:00 1:10 1:20 1:30 1:40 2:30"
 
@@ -79,7 +73,7 @@ test "a stop that's cut off partway costs the walking that was done for it" {
 test "a volunteer goes round a flood" { expect times_in(5, [megaphone(0)]) == "6:00" }
 
 test "a flood that's more than an hour ahead isn't allowed for until the board shows it" {
-  var exercise = drill()
+  var exercise = new_workshop(3)
   exercise.plan_in(2, waits(12) + [megaphone(1)])
   expect exercise.times().ends_with("3:50 4:40")
 
@@ -88,7 +82,7 @@ test "a flood that's more than an hour ahead isn't allowed for until the board s
 }
 
 test "a household that has left needs no visit, and no walk to it" {
-  var exercise = drill()
+  var exercise = new_workshop(3)
   exercise.plan_in(1, [walk(2)])
   exercise.plan_in(3, [megaphone(2)])
   exercise.plan_in(4, [visit(6), visit(8), visit(7), megaphone(4)])
@@ -103,7 +97,7 @@ test "a household that has left needs no visit, and no walk to it" {
 }
 
 test "no time is given after an escort" {
-  var exercise = drill(5)
+  var exercise = new_workshop(5)
   exercise.plan_in(1, waits(3) + [escort(6), megaphone(2), walk(7)])
   expect exercise.times() == "1:00 1:10 1:20 1:50 after_escort after_escort"
 
@@ -133,7 +127,7 @@ test "only a walk can be due just at landfall, and not after a stop that's too l
 
 // Up to 30 stops of every kind. Some rounds keep to a village at a time, and others roam.
 fn wandering_round(edit rng: random.Rng, storm: Storm) -> List<Stop> {
-  var stops = samples.random_round(edit rng, storm)
+  var stops = random_storms.random_round(edit rng, storm)
   if rng.chance(0.5) { rng.shuffle(edit stops) }
   if rng.chance(0.5) { stops.retain(stop => stop is not :escort(_)) }
   for _ in 0..rng.below(20) {
@@ -145,15 +139,8 @@ fn wandering_round(edit rng: random.Rng, storm: Storm) -> List<Stop> {
 }
 
 // Six volunteers play at random until `hour` has been planned. No path floods after `last_flood`.
-fn random_drill(seed: u32, hour: Int, last_flood: Int = 8) -> Exercise {
-  var exercise = Exercise("Drill", "ann", "code", seed, 3, :workshop)
-  var scenario = invent.scenario(seed, 3), rng = random.new(seed)
-  for edit path in scenario.union.paths {
-    if (path.floods_in else 0) > last_flood { path.floods_in = none }
-  }
-
-  exercise.storm = Storm(scenario.union, scenario.households)
-  for at in 0..6 { _ = exercise.enroll("bo{at}", "Bo") }
+fn random_drill(seed: u32, hour: Int, last_flood: Int? = none) -> Exercise {
+  var exercise = new_workshop(seed, 6, last_flood), rng = random.new(seed)
   for planned_in in 1..=hour {
     exercise.play_until(planned_in)
     for at in 0..6 {
