@@ -5,15 +5,24 @@ import ./invent { Scenario }
 import ./samples { megaphone }
 import ./storm { Storm }
 
-// Returns whether the rules let `user_id` make this edit, starting from a State in which Ann trains
-// one exercise, with Bo and Cy as its volunteers.
-fn is_allowed(user_id: Str, make_edit: fn(edit State)) -> Bool {
-  var before = State {}
-  add_exercise(edit before, "ann", "0", ["bo", "cy"])
-  var after = copy before, tx = saved_state.fake_tx(user_id, Moment.epoch())
+// Returns whether the rules let `user_id` make this edit to `before`, when the clock says `now`.
+fn is_allowed(
+  user_id: Str,
+  before: State = drill_with(["bo", "cy"]),
+  now: Moment = Moment.epoch(),
+  make_edit: fn(edit State),
+) -> Bool {
+  var after = copy before, tx = saved_state.fake_tx(user_id, now)
   make_edit(edit after)
   saved_state.run_rules(before, after, edit tx)
   tx.broken_rule is none
+}
+
+// Ann trains one daily exercise, whose id is "0".
+fn drill_with(volunteers: [Str]) -> State {
+  var state = State {}
+  add_exercise(edit state, "ann", "0", volunteers)
+  state
 }
 
 fn add_exercise(edit state: State, trainer: Str, id: Str, volunteers: [Str] = []) {
@@ -46,8 +55,14 @@ fn change(edit state: State, make_edit: fn(edit Exercise)) {
   state.save("0", exercise)
 }
 
-fn may_change(user_id: Str, make_edit: fn(edit Exercise)) -> Bool {
-  is_allowed(user_id, state => change(edit state, make_edit))
+// The same, for an edit to Ann's exercise.
+fn may_change(
+  user_id: Str,
+  before: State = drill_with(["bo", "cy"]),
+  now: Moment = Moment.epoch(),
+  make_edit: fn(edit Exercise),
+) -> Bool {
+  is_allowed(user_id, before, now, state => change(edit state, make_edit))
 }
 
 test "nobody else plans a volunteer's round, and only the trainer can take their seat away" {
@@ -67,32 +82,26 @@ test "only the trainer plays the first hour, one at a time, and none is taken ba
 }
 
 test "a daily hour that's near can't be played early, even by the trainer" {
-  var before = State {}
-  add_exercise(edit before, "ann", "0")
+  var before = drill_with([])
   change(edit before, exercise => exercise.play_hour(Moment.epoch()))
 
   (user, after_start, is_due) = each(("ann", 23h, false), ("", 23h, false), ("", 24h, true))
-  var after = copy before, tx = saved_state.fake_tx(user, Moment.epoch() + after_start)
-  change(edit after, exercise => exercise.play_hour(Moment.epoch() + after_start))
-  saved_state.run_rules(before, after, edit tx)
-  expect (tx.broken_rule is none) == is_due
+  now = Moment.epoch() + after_start
+  expect may_change(user, before, now, exercise => exercise.play_hour(now)) == is_due
 }
 
 test "only the trainer plays an hour that's over 36 hours away, and the next is a day later" {
-  var before = State {}
-  add_exercise(edit before, "ann", "0", ["bo"])
+  var before = drill_with(["bo"])
   change(edit before, exercise => exercise.play_hour(Moment.epoch()))
 
   (user, away, delay) = (each("ann", "bo", ""), each(36h, 36h + 1ms), each(23h, 24h, 25h))
   now = Moment.epoch() + 24h - away
-  var after = copy before, tx = saved_state.fake_tx(user, now)
-  change(edit after, exercise => {
+  may_play = may_change(user, before, now, exercise => {
     exercise.play_hour(now)
     exercise.next_hour_at = now + delay
   })
 
-  saved_state.run_rules(before, after, edit tx)
-  expect (tx.broken_rule is none) == (user == "ann" and away > 36h and delay == 24h)
+  expect may_play == (user == "ann" and away > 36h and delay == 24h)
 }
 
 test "a new exercise has no hours played, and nobody enrolled" {
@@ -188,19 +197,16 @@ test "members enroll only themselves, and never in a seat that someone else has 
 }
 
 test "a member who comes back gets their own seat, and no other" {
-  var before = State {}
-  add_exercise(edit before, "ann", "0", ["bo"])
+  var before = drill_with(["bo"])
   change(edit before, exercise => exercise.vacate(0))
 
   is_remembered = each(true, false)
-  var after = copy before, tx = saved_state.fake_tx("bo", Moment.epoch())
-  change(edit after, exercise => {
+  may_come_back = may_change("bo", before: before, exercise => {
     if not is_remembered { exercise.enrolled_as.clear() }
     seat(edit exercise, "bo")
   })
 
-  saved_state.run_rules(before, after, edit tx)
-  expect (tx.broken_rule is none) == is_remembered
+  expect may_come_back == is_remembered
 }
 
 test "nobody changes whose seat is whose" {
@@ -209,23 +215,15 @@ test "nobody changes whose seat is whose" {
   expect not may_change(user, exercise => exercise.enrolled_as[user] = 1)
 }
 
-// Returns whether Bo may make this edit to an exercise that was saved before seats were recorded.
-fn may_change_old_save(make_edit: fn(edit Exercise)) -> Bool {
-  var before = State {}
-  add_exercise(edit before, "ann", "0", ["bo", "cy"])
-  change(edit before, exercise => exercise.enrolled_as.clear())
-  var after = copy before, tx = saved_state.fake_tx("bo", Moment.epoch())
-  change(edit after, make_edit)
-  saved_state.run_rules(before, after, edit tx)
-  tx.broken_rule is none
-}
-
 test "in an old save, whoever leaves is remembered in their own seat, and never takes a second" {
-  expect may_change_old_save(exercise => exercise.vacate(0))
-  expect not may_change_old_save(exercise => exercise.seats[0] = none)
-  expect not may_change_old_save(exercise => exercise.enrolled_as["bo"] = 1)
-  expect not may_change_old_save(exercise => exercise.enrolled_as["dee"] = 0)
-  expect not may_change_old_save(exercise => {
+  var old_save = drill_with(["bo", "cy"])
+  change(edit old_save, exercise => exercise.enrolled_as.clear())
+
+  expect may_change("bo", before: old_save, exercise => exercise.vacate(0))
+  expect not may_change("bo", before: old_save, exercise => exercise.seats[0] = none)
+  expect not may_change("bo", before: old_save, exercise => exercise.enrolled_as["bo"] = 1)
+  expect not may_change("bo", before: old_save, exercise => exercise.enrolled_as["dee"] = 0)
+  expect not may_change("bo", before: old_save, exercise => {
     exercise.enrolled_as["bo"] = exercise.storm.add_volunteer(exercise.office)
     exercise.seats.push(Seat { member: "bo", name: "bo" })
   })
@@ -238,14 +236,10 @@ test "a member is in at most 200 exercises" {
 
 test "the exercises that a member volunteers in count toward their 200" {
   (joined, has_room) = each((199, true), (200, false))
-  var before = State {}
-  add_exercise(edit before, "ann", "0")
+  var before = drill_with([])
   for i in 1..=joined { add_exercise(edit before, "cy", "{i}", ["bo"]) }
 
-  var after = copy before, tx = saved_state.fake_tx("bo", Moment.epoch())
-  change(edit after, exercise => seat(edit exercise, "bo"))
-  saved_state.run_rules(before, after, edit tx)
-  expect (tx.broken_rule is none) == has_room
+  expect may_change("bo", before: before, exercise => seat(edit exercise, "bo")) == has_room
 }
 
 test "a removed member's exercises and seats go, and nobody else's do" {
