@@ -1,15 +1,11 @@
 // Plays the largest exercise that the limits allow on the built server, with real sockets and
-// files. PROGRAM is the server's path, PORT is a free port, and URL is that port's address.
+// files.
 import exec
 import json { Json }
-import settings
 import unix
 import web
+import ./built_server { Summaries, Summary, enroll, sign_up, start }
 
-data Token is Json { token: Text }
-data Summary is Json { id: Text }
-data Summaries is Json { exercises: List<Summary> }
-data Invitation is Json { code: Text }
 data Headcount is Json { at_home: Int, on_path: Int, in_shelter: Int }
 data Counted is Json { residents: Headcount }
 data Timed is Json { timetable: List<json.RawJson> }
@@ -22,24 +18,6 @@ const household_count = 120
 const stops_per_round = 30
 const exercise_count = 200
 const largest = `{"title":"Drill","pace":"workshop","seed":1,"households_per_village":20}`
-
-// Starts the server, and waits until it says that it's ready.
-fn start() -> exec.Child {
-  program = settings.program("PROGRAM") else panic("PROGRAM isn't set")
-  options = exec.Start { output: :pipe, error: :inherit, overrides: exec.any_environment() }
-  :started(server) = exec.start(program, options) else panic("the server didn't start")
-  if Exec.stream(server, :output)?.next() is none { panic("the server didn't start") }
-  server
-}
-
-fn sign_up(name: Str) -> web.Client {
-  url = settings.url("URL") else panic("URL isn't set")
-  var client = web.Client { site: web.site(url) }
-  login = json.object().put("name", name).put("password", "a long password").finish()
-  token = client.post_json<Token>("/join", login).token
-  client.auth = web.bearer_from_secret(copy token, url)
-  client
-}
 
 // Once households have left, most of these stops are skipped, which makes the longest log.
 fn round_for(volunteer: Int) -> Text {
@@ -89,10 +67,7 @@ fn total(count: Headcount) -> Int { count.at_home + count.on_path + count.in_she
 // Plays a new exercise to landfall, and returns its id.
 fn play(trainer: web.Client, volunteers: [web.Client], round_of: fn(Int) -> Text) -> Text {
   id = trainer.post_json<Summary>("/exercises", largest).id
-  invitation = trainer.get_json<Invitation>("/exercises/{id}/invitation")
-  for volunteer in volunteers {
-    _ = volunteer.post("/exercises/{id}/volunteers", :json(json.encode(invitation)))
-  }
+  for volunteer in volunteers { _ = enroll(trainer, id, volunteer) }
 
   population = total(trainer.get_json<Counted>("/exercises/{id}").residents)
   for hour in 1..=8 {
