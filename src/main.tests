@@ -177,9 +177,9 @@ fn play(trainer: TestClient, exercise: Str, hour: Int) -> Reply {
 }
 
 // Ann trains, and Bo is her volunteer.
-fn small_team(pace: Str = "workshop") -> (TestClient, TestClient, Text) {
+fn small_team(pace: Str = "workshop", seed: Int = 1) -> (TestClient, TestClient, Text) {
   (ann, bo) = (sign_up("ann"), sign_up("bo"))
-  exercise = new_exercise(ann, pace: pace)
+  exercise = new_exercise(ann, pace: pace, seed: seed)
   expect enroll(ann, exercise, bo).status() == 201
   (ann, bo, exercise)
 }
@@ -223,11 +223,6 @@ test "the debrief is the trainer's, once the storm is over" with scenarios {
     expect debrief.int_at("seed") == 1 and debrief.int_at("stayed.size") == 18
     expect debrief.text_at("stayed.0.reason") == "never_warned"
   })
-}
-
-fn played_out(trainer: TestClient, exercise: Str) -> Reply {
-  for hour in 1..=8 { expect play(trainer, exercise, hour).status() == 200 }
-  trainer.get("{exercise}/debrief")
 }
 
 test "a seed has up to 53 bits, and the debrief shows it exactly" with scenarios {
@@ -292,18 +287,10 @@ test "a round with a mistake is refused whole, and the stop is named" with scena
   })
 }
 
-// Ann's workshop has this seed, and Bo is her volunteer.
-fn seeded_team(seed: Int) -> (TestClient, TestClient, Text) {
-  (ann, bo) = (sign_up("ann"), sign_up("bo"))
-  exercise = new_exercise(ann, seed: seed)
-  expect enroll(ann, exercise, bo).status() == 201
-  (ann, bo, exercise)
-}
-
 test "a round shows its stops' shelters, and stands when one with bad directions is refused"
     with scenarios {
   with_server(() => {
-    (_, bo, exercise) = seeded_team(3)
+    (_, bo, exercise) = small_team(seed: 3)
     stops = `{"do":"megaphone","place":2,"shelter":7},{"do":"escort","household":14,"shelter":6},`
       + `{"do":"visit","household":0,"about":"warning","shelter":8},{"do":"megaphone","place":2}`
     expect plan(bo, exercise, 1, stops).status() == 204
@@ -327,7 +314,7 @@ test "a round shows its stops' shelters, and stands when one with bad directions
 
 test "directions outlast a crash, and show in the report and on the board" with scenarios {
   with_server(() => {
-    (ann, bo, exercise) = seeded_team(3)
+    (ann, bo, exercise) = small_team(seed: 3)
     expect plan(bo, exercise, 1, `{"do":"walk","place":2}`).status() == 204
     for hour in 1..=2 { expect play(ann, exercise, hour).status() == 200 }
     expect not bo.get(exercise).contains("directed_to")
@@ -352,18 +339,12 @@ test "directions outlast a crash, and show in the report and on the board" with 
 
 test "the debrief lists the shelters that a stranded household would have reached" with scenarios {
   with_server(() => {
-    (ann, bo, exercise) = seeded_team(40)
-    call = `{"do":"wait"},`.repeat(4) + `{"do":"megaphone","place":0}`
-    for hour in 1..=8 {
-      if hour == 1 {
-        expect plan(bo, exercise, 1, `{"do":"walk","place":0}`).status() == 204
-      }
+    (ann, bo, exercise) = small_team(seed: 40)
+    debrief = played_out(ann, exercise, [
+      (bo, 1, `{"do":"walk","place":0}`),
+      (bo, 4, waits(4) + `{"do":"megaphone","place":0}`),
+    ])
 
-      if hour == 4 { expect plan(bo, exercise, 4, call).status() == 204 }
-      expect play(ann, exercise, hour).status() == 200
-    }
-
-    debrief = ann.get("{exercise}/debrief")
     expect debrief.json_at("on_path.0.would_have_reached") == "[7,8]"
     expect not debrief.contains("directed_to")
   })
@@ -371,21 +352,14 @@ test "the debrief lists the shelters that a stranded household would have reache
 
 // All day, Bo in Hatkhola and Cy in Uttar Para each send households to the other's shelter.
 fn debrief_of_clashing_directions(seed: Int) -> Reply {
-  (ann, bo, exercise) = seeded_team(seed)
+  (ann, bo, exercise) = small_team(seed: seed)
   cy = sign_up("cy")
   expect enroll(ann, exercise, cy).status() == 201
-  for hour in 1..=8 {
-    for (volunteer, call) in [
-      (bo, `{"do":"megaphone","place":4,"shelter":8}`),
-      (cy, `{"do":"megaphone","place":5,"shelter":7}`),
-    ] {
-      expect plan(volunteer, exercise, hour, List.filled(6, call).join(",")).status() == 204
-    }
-
-    expect play(ann, exercise, hour).status() == 200
-  }
-
-  ann.get("{exercise}/debrief")
+  hours = List.filled_by(8, at => at + 1)
+  played_out(ann, exercise, hours.flat_map(hour => [
+    (bo, hour, List.filled(6, `{"do":"megaphone","place":4,"shelter":8}`).join(",")),
+    (cy, hour, List.filled(6, `{"do":"megaphone","place":5,"shelter":7}`).join(",")),
+  ]))
 }
 
 test "the debrief says which households no turn would have saved" with scenarios {
@@ -412,7 +386,7 @@ test "the debrief shows how long a household would have had without the team's d
 
 test "the board has a timetable for each volunteer, until landfall" with scenarios {
   with_server(() => {
-    (ann, bo, exercise) = seeded_team(3)
+    (ann, bo, exercise) = small_team(seed: 3)
     cy = sign_up("cy")
     expect enroll(ann, exercise, cy).status() == 201
     expect bo.get(exercise).json_at("volunteers.0.timetable") == "[]"
@@ -433,7 +407,7 @@ test "the board has a timetable for each volunteer, until landfall" with scenari
     expect bo.get(exercise).json_at("volunteers.1.timetable") == "[]"
 
     for hour in 1..=7 { expect play(ann, exercise, hour).status() == 200 }
-    stops_at_the_end = `{"do":"walk","place":1},` + `{"do":"wait"},`.repeat(6) + `{"do":"wait"}`
+    stops_at_the_end = `{"do":"walk","place":1},` + waits(6) + `{"do":"wait"}`
     expect plan(bo, exercise, 8, stops_at_the_end).status() == 204
     last_board = bo.get(exercise)
     expect last_board.json_at("volunteers.0.timetable.0") == `{"is":"no_way"}`
@@ -603,8 +577,7 @@ fn set_up_team(name: Str) -> Customer {
 
   finished = new_exercise(trainer, name)
   expect enroll(trainer, finished, volunteer).status() == 201
-  for hour in 1..=8 { expect play(trainer, finished, hour).status() == 200 }
-  expect trainer.get("{finished}/debrief").status() == 200
+  expect played_out(trainer, finished).status() == 200
   Customer {
     people: [trainer, volunteer],
     leavers: [(spare, trainer.new_request("DELETE", "{exercise}/volunteers/1", ""))],
@@ -744,7 +717,7 @@ test "an old session needs the password to delete the account" with scenarios {
 
 // Plays a workshop to landfall, and returns its debrief. Each of `rounds` is a volunteer, the hour
 // in which they plan it, and its stops.
-fn played_with(trainer: TestClient, exercise: Str, rounds: [(TestClient, Int, Text)]) -> Reply {
+fn played_out(trainer: TestClient, exercise: Str, rounds: [(TestClient, Int, Text)] = []) -> Reply {
   for hour in 1..=8 {
     for (volunteer, planned_in, stops) in rounds {
       if planned_in == hour {
@@ -758,6 +731,7 @@ fn played_with(trainer: TestClient, exercise: Str, rounds: [(TestClient, Int, Te
   trainer.get("{exercise}/debrief")
 }
 
+// Each ends with a comma, so a stop has to follow.
 fn waits(turns: Size) -> Text { `{"do":"wait"},`.repeat(turns) }
 
 fn visits(households: [Int]) -> Text {
@@ -776,7 +750,7 @@ fn reported(member: TestClient, exercise: Str, hour: Int, word: Str = "") -> Lis
 
 test "the board shows each hour's flags, and whether the phones work" with scenarios {
   with_server(() => {
-    (ann, bo, exercise) = seeded_team(3)
+    (ann, bo, exercise) = small_team(seed: 3)
     for at, flags in [1, 1, 2, 2, 2, 3, 3, 3] {
       (hour, board) = (at + 1, bo.get(exercise))
       expect board.int_at("hour") == hour and board.int_at("flags") == flags
@@ -792,8 +766,8 @@ test "the board shows each hour's flags, and whether the phones work" with scena
 
 test "households that are as near to two shelters make for the first" with scenarios {
   with_server(() => {
-    (ann, bo, exercise) = seeded_team(3)
-    _ = played_with(ann, exercise, [
+    (ann, bo, exercise) = small_team(seed: 3)
+    _ = played_out(ann, exercise, [
       (bo, 1, `{"do":"walk","place":3}`),
       (bo, 3, visits([9, 10, 11])),
     ])
@@ -811,11 +785,11 @@ test "households that are as near to two shelters make for the first" with scena
 test "an offer that's unused, or still open at landfall, is neither a visit nor an escort"
     with scenarios {
   with_server(() => {
-    (ann, bo, exercise) = seeded_team(3)
+    (ann, bo, exercise) = small_team(seed: 3)
     cy = sign_up("cy")
     expect enroll(ann, exercise, cy).status() == 201
     offer = `{"do":"escort","household":14}`
-    debrief = played_with(ann, exercise, [(bo, 8, waits(5) + offer), (cy, 8, waits(3) + offer)])
+    debrief = played_out(ann, exercise, [(bo, 8, waits(5) + offer), (cy, 8, waits(3) + offer)])
     expect reported(bo, exercise, 8, "Dulal") == [
       "8:30 cy offers to escort Dulal's household in Hatkhola.",
       "8:40 Dulal's household in Hatkhola doesn't set out with cy.",
@@ -835,8 +809,8 @@ test "an offer that's unused, or still open at landfall, is neither a visit nor 
 
 test "a household that's turned away and cut off is stranded, with its escort" with scenarios {
   with_server(() => {
-    (ann, bo, exercise) = seeded_team(5)
-    debrief = played_with(ann, exercise, [
+    (ann, bo, exercise) = small_team(seed: 5)
+    debrief = played_out(ann, exercise, [
       (bo, 1, `{"do":"walk","place":0}`),
       (bo, 3, visits([0, 1, 2]) + `,{"do":"walk","place":2}`),
       (bo, 5, visits([7, 6]) + `,{"do":"escort","household":6,"shelter":6}`),
@@ -859,9 +833,9 @@ test "a household that's turned away and cut off is stranded, with its escort" w
 
 test "a household that's still walking at landfall isn't stranded" with scenarios {
   with_server(() => {
-    (ann, bo, exercise) = seeded_team(3)
+    (ann, bo, exercise) = small_team(seed: 3)
     stops = waits(4) + `{"do":"visit","household":12,"shelter":8}`
-    debrief = played_with(ann, exercise, [(bo, 8, stops)])
+    debrief = played_out(ann, exercise, [(bo, 8, stops)])
     expect debrief.int_at("on_path.size") == 1 and debrief.int_at("on_path.0.household.id") == 12
     expect debrief.json_at("on_path.0.left.at") == `{"hour":8,"minute":50}`
     expect debrief.json_at("on_path.0.leg") == `{"path":10,"to":5,"minutes_left":10}`
@@ -874,11 +848,11 @@ test "a household that's still walking at landfall isn't stranded" with scenario
 
 test "a report tells each kind of call, and each stop that's skipped" with scenarios {
   with_server(() => {
-    (ann, bo, exercise) = seeded_team(3)
+    (ann, bo, exercise) = small_team(seed: 3)
     calls = `{"do":"visit","household":12,"about":"livestock"},`
       + `{"do":"visit","household":12,"about":"relatives"},{"do":"escort","household":14},`
       + visits([12, 12])
-    _ = played_with(ann, exercise, [(bo, 1, calls), (bo, 5, `{"do":"megaphone","place":1}`)])
+    _ = played_out(ann, exercise, [(bo, 1, calls), (bo, 5, `{"do":"megaphone","place":1}`)])
     expect [1, 5].flat_map(hour => reported(bo, exercise, hour, " bo")) == [
       "1:00 bo gets the animals of Fatema's household in Hatkhola onto high ground.",
       "1:10 bo has no word of relatives for Fatema's household in Hatkhola.",
