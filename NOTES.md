@@ -35,8 +35,6 @@
 - A household that's persuaded but knows of no way out stays at home. If directions told it of the
   floods, it doesn't go to look at them, so no report says that it found them.
 - A household keeps its `directed_to` once it's stranded or in a shelter, even a different one.
-- Volunteers have radios. They avoid flooded paths, see water rising an hour ahead, and skip a stop
-  that they can't reach, or whose household has left. That costs only the walking already done for it.
 - Skipping a stop takes no time, but there has to be a turn left to do it in. So once a round has
   reached landfall, the timetable has every stop as `too_late`, even if its household has left, apart
   from walks to where the volunteer already stands.
@@ -55,6 +53,4 @@
 - Deleting an account deletes the exercises that it trains, and leaves the others.
 - After an outage, a daily exercise plays only the one hour that was due. The next keeps its time of
   day, and is at least 12 hours later.
-- The debrief gives no remedy where none would have been enough. That takes a doubt of 6, only one
-  trusted neighbor, and full shelters or directions that put the last chance at 3:00 or earlier.
 - Each volunteer who has left still counts, once, toward an exercise's limit of 50.

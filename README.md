@@ -1,77 +1,76 @@
 # Door to Door Warning
 
-An HTTP service for a cooperative cyclone exercise. A trainer invents a union of six villages, and a
-team of volunteers has eight storm hours, one each day, to get its households to shelter. Households
-decide for themselves, mostly by watching the neighbors that they trust. After landfall, the
-trainer's debrief shows who reached shelter, who stayed and what would have changed their minds.
+This is an HTTP service on which coastal volunteers rehearse for a cyclone. A trainer invents a union of
+six villages, and a team of volunteers has eight storm hours, one each day, to get its households to
+shelter. Households decide for themselves, mostly by watching the neighbors that they trust. After
+landfall, the trainer's debrief shows who reached shelter, who stayed and what would have changed their
+minds.
+
+This page shows how to [run it](#running-it), [play it](#how-its-played) and
+[read the debrief](#reading-the-debrief). It then lists the [routes](#routes), the [limits](#limits),
+and [what's proved and what's only tested](#whats-proved-and-whats-tested).
 
 ## Running it
+
+Build the service, and start it:
 
     stet build
     tmp/main
 
 It listens on 127.0.0.1:8080 and saves in data/. `HOST`, `PORT` and `DATA` change those, and `HOSTS`
-lists the names that it answers to.
+lists the names that it answers to. Sign-up is open, so let only people that you trust reach it.
 
-Sign-up is open. Anyone who can reach the service can make accounts and fill its memory, since each
-account's 200 exercises can take 5 MB or more. So let only people that you trust reach it.
-
-This plays a workshop, which doesn't wait a day between hours:
+Now play a workshop, which doesn't wait a day between hours. Run this in a second terminal, with curl
+and jq. It signs up two new accounts, so change their names to run it again.
 
     api=127.0.0.1:8080
     sign_up() { curl -s $api/join --json '{"name": "'$1'", "password": "a long password"}' | jq -r .token; }
     trainer="Authorization: Bearer $(sign_up ayesha)"
     rina="Authorization: Bearer $(sign_up rina)"
 
-    id=$(curl -s $api/exercises -H "$trainer" --json '{"title": "Drill", "pace": "workshop", "seed": 3}' | jq -r .id)
-    drill=$api/exercises/$id
-    curl -s $drill/volunteers -H "$rina" --json "$(curl -s $drill/invitation -H "$trainer")"
+    # Ayesha creates the exercise, and Rina joins it with the invitation's code.
+    drill=$api/exercises/$(curl -s $api/exercises -H "$trainer" \
+      --json '{"title": "Drill", "pace": "workshop", "seed": 3, "households_per_village": 3}' | jq -r .id)
+    curl -s -o /dev/null $drill/volunteers -H "$rina" --json "$(curl -s $drill/invitation -H "$trainer")"
 
-    curl -s -X PUT $drill/hours/1/round -H "$rina" \
-      --json '{"stops": [{"do": "megaphone", "place": 2}, {"do": "visit", "household": 16}]}'
-    for hour in 1 2 3 4 5 6 7 8; do
-      curl -s -X POST $drill/hours/$hour/play -H "$trainer" | jq -r '.events[].text'
-    done
-    curl -s $drill/debrief -H "$trainer" | jq '.residents, .stayed[0]'
+    # Rina plans the first hour. Ayesha plays it, and reads its report.
+    curl -s -X PUT $drill/hours/1/round -H "$rina" --json '{"stops": [{"do": "megaphone", "place": 4},
+      {"do": "visit", "household": 13}, {"do": "visit", "household": 13, "about": "livestock"}]}'
+    curl -s -X POST $drill/hours/1/play -H "$trainer" | jq -r '.events[].text'
 
-## Routes
+    # Ayesha plays on to landfall, and reads the debrief on the headcount and on household 12.
+    for hour in 2 3 4 5 6 7 8; do curl -s -o /dev/null -X POST $drill/hours/$hour/play -H "$trainer"; done
+    curl -s $drill/debrief -H "$trainer" | jq -rc '.residents,
+      (.stayed[] | select(.household.id == 12) | .household.name, .reason, .would_have_left_with[].text)'
 
-| Route | Who | What it does |
-|-|-|-|
-| `POST /join`, `POST /login` | anyone | Takes `name` and `password`, and returns a bearer `token` |
-| `POST /logout`, `DELETE /me` | a member | Ends the session, or deletes the account |
-| `POST /exercises` | a member, who becomes its trainer | Takes `title`, and optionally `pace` (`daily` or `workshop`), `seed` and `households_per_village` (3 to 20, or else 8) |
-| `GET /exercises` | a member | Lists those that they train or volunteer in |
-| `GET /exercises/:id` | the team | The board: places, paths, households, and everyone's position, round and timetable |
-| `DELETE /exercises/:id` | the trainer | Deletes it |
-| `GET /exercises/:id/invitation` | the trainer | The `code` to give to volunteers |
-| `POST /exercises/:id/volunteers` | a member who has the `code` | Joins the team |
-| `DELETE /exercises/:id/volunteers/:volunteer` | that volunteer, or the trainer | Leaves the team, or removes them and changes the `code` |
-| `PUT /exercises/:id/hours/:hour/round` | a volunteer | Replaces their round with up to 30 `stops` |
-| `POST /exercises/:id/hours/:hour/play` | the trainer | Plays the hour. In a daily exercise that's hour 1, and the rest follow every 24 hours |
-| `GET /exercises/:id/hours/:hour` | the team | What happened in an hour that has been played |
-| `GET /exercises/:id/debrief` | the trainer | The debrief, after landfall |
+It prints:
 
-A refusal looks like `{"error": "wrong_hour", "message": "…"}`.
+    rina calls the warning through Hatkhola.
+    rina warns Yunus's household in Hatkhola, at the door.
+    rina gets the animals of Yunus's household in Hatkhola onto high ground.
+    Yunus's household in Hatkhola leaves home.
+    Yunus's household in Hatkhola is safe in Hatkhola Shelter.
+    {"at_home":77,"on_path":0,"in_shelter":4}
+    Fatema's household in Hatkhola
+    not_persuaded
+    a megaphone warning at 3 flags
+    a warning at the door at 3 flags
+    getting its goats onto high ground
+    seeing Dulal's household leave
 
-A member who leaves and comes back is the same volunteer. There's one limit, in exercises saved by
-version d578485 or earlier, which didn't record whose seat is whose. Whoever still holds such a seat
-keeps it. Someone who had already left one can't be recognized, so they get a new seat.
-
-A clock that was wrong can leave a daily exercise's `next_hour_at` days away. While that's more than 36
-hours from now, the trainer may play the hour, and the next is then due 24 hours after they did. If they
-leave it, it still plays at its set time. At 36 hours or less, they get `plays_by_itself`.
-
-A `seed` is 0 to 9007199254740991, and the same seed and size give the same union, for any trainer. So a
-volunteer can guess a small seed, by trying seeds until the board matches, and learn the floods and
-minds in advance. A trainer who minds should leave `seed` out, and one is drawn at random from the whole
-range. The debrief shows it, so that the union can be played again. An exercise that was created while
-seeds had only 32 bits keeps its seed, which is short enough to search for.
+Rina got one household to shelter. Its neighbor stayed, and the debrief says what would have moved it.
 
 ## How it's played
 
+Before each hour, the volunteers read the board, which shows the places, the paths, the households and
+the team. Each plans a round of stops. The hour is then played, and its report says what happened. In a
+workshop, the trainer plays every hour. In a daily exercise, the trainer plays the first, and the rest
+play by themselves, 24 hours apart.
+
 An hour is six turns of ten minutes. A volunteer walks to each stop by the quickest dry way, and
-spends a turn there. Stops that don't fit in the hour carry over to the next.
+spends a turn there. Stops that don't fit in the hour carry over to the next. Volunteers have radios, so
+they see water rising an hour ahead, and skip a stop that they can't reach, or whose household has left.
+That costs only the walking already done for it.
 
 | Stop | What it does |
 |-|-|
@@ -129,9 +128,11 @@ A timetable is a forecast, worked out afresh for each board. Trust it this far:
 A megaphone, any visit or an escort may name a `shelter`, as in
 `{"do": "megaphone", "place": 2, "shelter": 7}`. The stop then also gives directions, unless it's
 skipped. A shelter that's full or cut off is accepted. A village is refused with `not_a_shelter`.
-- A visit, or an offer of an escort, directs that household.
+- A visit directs that household, even if it brings no word of relatives. So does an offer of an
+  escort, even if it isn't used.
 - A megaphone directs the village's households that are still at home, apart from outlying houses, and
-  any household that arrives in the village in that turn. It doesn't reach one that's stranded.
+  any household that arrives in the village in that turn, even an outlying one that lives there. It
+  doesn't reach one that's stranded.
 - A household keeps the latest directions, and doesn't pass them on. Within a turn, the door beats a
   megaphone, and otherwise the volunteer who joined first wins.
 - Directions tell it every path that's flooded in that hour, and nothing of rising water or full
@@ -160,9 +161,8 @@ shown only if there's such a turn, and either that's later than `last_chance` or
 true. So it marks the households that the team's directions cost time.
 
 Its `weighing` is as the turn of its `last_chance` began. Each lesson in `would_have_left_with` comes in
-the turn before, and goes by the flags of that earlier turn. A lesson can move others too, which the
-last chance leaves out: a neighbor who goes ahead of the household, or follows it, might have taken the
-room.
+the turn before, and goes by the flags of that earlier turn. A lesson says what would have made the
+household leave, which [isn't always enough to save it](#lessons).
 
 Its `reason` is the first of these that fits:
 
@@ -179,13 +179,81 @@ That lists each shelter that would have let it in by landfall, had it been direc
 the turn before it left, and heard no other directions. It leaves when it really did, and its pace, the
 room and everyone else are as for a last chance. The list may be empty.
 
+## Routes
+
+| Route | Who | What it does |
+|-|-|-|
+| `POST /join`, `POST /login` | anyone | Takes `name` and `password`, and returns a bearer `token` |
+| `POST /logout`, `DELETE /me` | a member | Ends the session, or deletes the account |
+| `POST /exercises` | a member, who becomes its trainer | Takes `title`, and optionally `pace` (`daily` or `workshop`), `seed` and `households_per_village` (3 to 20, or else 8) |
+| `GET /exercises` | a member | Lists those that they train or volunteer in |
+| `GET /exercises/:id` | the team | The board: places, paths, households, and everyone's position, round and timetable |
+| `DELETE /exercises/:id` | the trainer | Deletes it |
+| `GET /exercises/:id/invitation` | the trainer | The `code` to give to volunteers |
+| `POST /exercises/:id/volunteers` | a member who has the `code` | Joins the team |
+| `DELETE /exercises/:id/volunteers/:volunteer` | that volunteer, or the trainer | Leaves the team, or removes them and changes the `code` |
+| `PUT /exercises/:id/hours/:hour/round` | a volunteer | Replaces their round with up to 30 `stops` |
+| `POST /exercises/:id/hours/:hour/play` | the trainer | Plays the hour. A daily hour that plays by itself is refused with `plays_by_itself` |
+| `GET /exercises/:id/hours/:hour` | the team | What happened in an hour that has been played |
+| `GET /exercises/:id/debrief` | the trainer | The debrief, after landfall |
+| `GET /healthz` | anyone | Answers 200 while the service is up |
+
+A refusal looks like `{"error": "wrong_hour", "message": "…"}`.
+
+A `seed` is 0 to 9007199254740991, and the same seed and size give the same union, for any trainer. If
+it's left out, one is drawn at random from the whole range. The debrief shows it, so that the union can
+be played again.
+
+## Limits
+
+An exercise enrolls at most 50 volunteers, and a member is in at most 200 exercises. A timetable knows
+only of the water on the board, so it [can promise a way back that will flood](#timetables).
+
+### Lessons
+
+- **A lesson can leave its household without room.** It may move others too, which the last chance leaves
+  out. A neighbor who goes ahead of the household, or follows it and overtakes its escort, might take the
+  room, and the household may then be stranded. The debrief gives no hint of that. In replays of random
+  storms, about 2% of the lessons in which a neighbor leaves ended outside a shelter, and so did about
+  0.5% of those with an escort.
+- **A lesson may be one that nobody could have given.** Clashing directions can put a last chance so
+  early that no volunteer could have reached the village. `last_chance_without_directions` shows that the
+  directions were the cause.
+- **There's no lesson where no remedy would have been enough.** That takes a doubt of 6, only one trusted
+  neighbor, and full shelters or directions that put the last chance at 3:00 or earlier.
+
+### Running a service
+
+- **Anyone who can reach the service can fill its memory,** since sign-up is open. One account's 200
+  exercises can take 5 MB or more. Played to landfall at the largest size, they brought the server to
+  about 150 MB.
+- **A volunteer can guess a small seed** in seconds, by trying seeds until the board matches, and so
+  learn the floods and minds in advance. Nothing slows them. A trainer who minds should leave `seed` out.
+- **A wrong clock moves a daily exercise's hours.** One that jumps ahead plays an hour early, and can
+  leave `next_hour_at` days away. While that's more than 36 hours from now, the trainer may play the hour,
+  and the next is then due 24 hours after they did. If they leave it, it still plays at its set time. At
+  36 hours or less, they get `plays_by_itself`. A clock that's set back can also put an hour that far
+  off, and so let them play it early.
+- **Stop the service before you replace its data folder.** If it's running, it may acknowledge one more
+  change that the new folder doesn't have, before it refuses to write.
+
+### Exercises from earlier versions
+
+- **Someone who left under an early version gets a new seat.** A member who leaves and comes back is
+  otherwise the same volunteer. But version d578485 and those before it didn't record whose seat is
+  whose. Whoever still holds such a seat keeps it, and someone who had already left one can't be
+  recognized.
+- **An old random seed can be found.** An exercise that was created while seeds had only 32 bits keeps
+  its seed, which is short enough to search for in a few minutes.
+
 ## What's proved, and what's tested
 
 The proofs are about calls that finish. None rules out a panic, which fails its request and saves nothing.
+The tests of daily exercises run on a simulated clock, and no test restores a backup.
 
 ### The storm
 
-Proved, for every storm:
+These are proved for every storm:
 - A household leaves home only if the news that had reached it before that turn was enough, and
   never without a warning or a trusted neighbor's departure. A warning counts only from a megaphone
   within earshot or a visit to that house. A departure counts only if it really happened, and was in
@@ -218,22 +286,25 @@ models of whole storms:
 
 Only examples show that megaphones alone aren't enough to do well.
 
-### Timetables
+### The timetables
 
-Proved: there's an entry for each stop. A stop that's due isn't in the past, and is over by landfall and
-before any later one is due. A household at home is never `not_needed`, and one that has left is never
-`due` or `no_way`. `after_escort` is given just where the table above says, and every stop after one
-that's too late is too late.
+These are proved:
+- There's an entry for each stop.
+- A stop that's due isn't in the past, and is over by landfall and before any later one is due.
+- A household at home is never `not_needed`, and one that has left is never `due` or `no_way`.
+- `after_escort` is given just where the table above says, and every stop after one that's too late is
+  too late.
 
-Only tested: the times themselves, and when a stop is `no_way` or the first to be `too_late`, by playing
-each round of random storms alone, with the storm's own code; that a stop that's due in the hour being
-planned is made at that time, with the whole team playing; and that the board has each volunteer's own
-timetable, until landfall.
+These are only tested:
+- The times are right, and so is when a stop is `no_way` or the first to be `too_late`. The test plays
+  each round of random storms alone, with the storm's own code.
+- A stop that's due in the hour being planned is made at that time, with the whole team playing.
+- The board has each volunteer's own timetable, until landfall.
 
 ### Saved exercises
 
-Proved for every route and job, taking the store's word for how it keeps rows, and checked again at
-each save:
+These are proved for every route and job, taking the store's word for how it keeps rows, and are checked
+again at each save:
 - Only its trainer creates or deletes an exercise, or changes its code. It begins at hour 1 with no
   events and no volunteers, and its trainer, pace, seed, union and households never change.
 - The storm goes forward exactly an hour at a time, keeps its earlier events, and adds only that
@@ -252,21 +323,23 @@ It's also proved that a saved exercise is only handed to its team, to someone wi
 the job that plays an hour that's due. And whatever the clock has done, a try at playing the current hour
 by hand, even one that's refused, leaves the exercise with no more than 36 hours to wait.
 
-Checked at each save, and not proved: a member is in at most 200 exercises.
+The limit of 200 exercises for a member is checked at each save, and isn't proved.
 
-Only tested: that only the trainer can read the code and the debrief, and the debrief only after
-landfall; that each other route asks for the right kind of caller, and accepts a fair request; that
-removing a volunteer changes the code; that someone who comes back is let in, even on data that version
-d578485 saved; the limit of 50 volunteers; and that an hour that's due does get played, through crashes
-and outages.
+These are only tested:
+- Only the trainer can read the code and the debrief, and the debrief only after landfall.
+- Each other route asks for the right kind of caller, and accepts a fair request.
+- Removing a volunteer changes the code.
+- Someone who comes back is let in, even on data that version d578485 saved.
+- An exercise enrolls at most 50 volunteers.
+- An hour that's due does get played, through crashes and outages.
 
 ### What's hidden from the team
 
-Proved: take two exercises with the same events so far, which differ only in their seed, their code,
-floods more than an hour ahead, or the doubt, trust and relatives of households that nobody has called
-on. They give the same board, timetables included, the same reports and the same entry in the list. They
-refuse the same reports and rounds in the same words, and the same new volunteers, once their code has
-been accepted.
+Take two exercises with the same events so far, which differ only in their seed, their code, floods more
+than an hour ahead, or the doubt, trust and relatives of households that nobody has called on. It's
+proved that they give the same board, timetables included, the same reports and the same entry in the
+list. It's also proved that they refuse the same reports and rounds in the same words, and the same new
+volunteers, once their code has been accepted.
 
 That proof, in src/secrecy.stet, stops at the functions that make those replies. That no route adds a
 secret on the way out is tested, by comparing all that a volunteer is sent by two such servers.
@@ -275,8 +348,8 @@ It's only tested that a random seed uses all 53 bits, and that each of them shap
 
 ### The debrief
 
-Proved, taking each last chance as it's shown:
-- It lists as having stayed just the households that are at home.
+These are proved, taking each last chance as it's shown:
+- The debrief lists as having stayed just the households that are at home.
 - Each lesson in `would_have_left_with` is enough to persuade the household, by the table of weights
   above. That takes all of the lesson's `remedies` together, in the turn before the last chance, on top
   of what the household had really heard by then.
@@ -289,7 +362,7 @@ Proved, taking each last chance as it's shown:
 None of that says that the team could have brought a lesson about, or that the household would then have
 reached shelter. A neighbor who leaves first may take its room.
 
-Only tested:
+These are only tested:
 - A household that set out at its last chance would be let in, with everyone else doing as they really
   did, and no later turn would do. Where the debrief says `no_turn_works`, none does. The test walks it
   from each turn of random storms, with the storm's own code.
@@ -299,4 +372,4 @@ Only tested:
 - No invented household is too stubborn for a lesson once two flags fly.
 - The household really sets out when the storm is replayed with a lesson.
 - A lesson has no remedy to spare.
-- The wording, and the rest of the debrief.
+- The wording is right, and so is the rest of the debrief.
