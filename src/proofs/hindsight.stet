@@ -38,6 +38,8 @@ proof fn remedies_add_up(
     == is_enough(household, mind_of(household, known), remedies, minute)
 
   (was, now) = (mind_of(household, known), mind_of(household, news))
+
+  // The news is what was known, and then an event for each remedy.
   prove every at, event in known { news[at] == event }
   prove every at, remedy in remedies {
     news[known.size + at] == Event { minute, what: remedy.imagined(household) }
@@ -52,6 +54,7 @@ proof fn remedies_add_up(
   // And it's no stronger than that.
   prove now.warning <= max(was.warning, warning_from(household, remedies, minute))
 
+  // Each of the other weights changes just as its remedies say.
   prove now.is_livestock_safe == (was.is_livestock_safe or remedies.has(:livestock_moved))
   prove now.knows_relatives_left == has_word(household, was, remedies)
   prove every id in household.trusts {
